@@ -1,0 +1,61 @@
+// The routes that put wafers in lots.
+import error
+import json { Json }
+import sql { Row }
+import server/db { Tx }
+import server/http
+import server/verbs { Verbs }
+import /src/access { Recorder }
+import /src/core/lineage { Move, Refusal }
+import /src/core/names { Name }
+import ./reports
+
+pub fn add_routes(edit router: http.Router<Text>) {
+  router.change("POST /arrivals", record_arrival)
+}
+
+type Wafers = List<Name>
+  where 1 <= it.size <= 1000, "must name 1 to 1000 wafers",
+    Set.of(it).size == it.size, "can't name a wafer twice"
+
+data WafersInLot is Json { at: Moment, lot: Name, wafers: Wafers }
+
+fn record_arrival(recorder: Recorder, edit tx: Tx, arrival: WafersInLot) {
+  move_wafers(recorder, edit tx, arrival.wafers, none, Move { at: arrival.at, lot: arrival.lot })
+}
+
+// A wafer's moves are numbered from 1.
+data SavedMove is Row { wafer: Text, step: Int, move: Move }
+
+fn move_wafers(recorder: Recorder, edit tx: Tx, wafers: [Name], source: Text?, move: Move) {
+  reports.check_time(move.at, "at")
+  latest = latest_moves(edit tx, wafers)
+
+  var rows = List<SavedMove>()
+  for index, wafer in wafers {
+    previous = latest.get(wafer)
+    if lineage.refusal(previous?.move, source, move.at) is some(refusal) {
+      fail error.with_field(conflict(refusal), "wafers[{index}]")
+    }
+
+    rows.push(SavedMove { wafer, step: (previous?.step else 0) + 1, move })
+  }
+
+  _ = tx.insert_all(access.moves_for(recorder), rows)
+}
+
+fn latest_moves(edit tx: Tx, wafers: [Name]) -> Map<Text, SavedMove> {
+  rows = tx.all<SavedMove>("""
+    select distinct on (wafer) * from {access.moves()}
+    where wafer = any({wafers}) order by wafer, step desc
+    """)
+  Map.of(rows, row => (row.wafer, row))
+}
+
+fn conflict(refusal: Refusal) -> error.Error {
+  match refusal {
+    :already_in_a_lot => error.conflict("is already in a lot", code: "{refusal}")
+    :not_in_that_lot => error.conflict("isn't in that lot", code: "{refusal}")
+    :moved_later => error.conflict("has a move at a later time", code: "{refusal}")
+  }
+}

@@ -1,0 +1,49 @@
+// Helpers for tests that run the real server beside an empty database, on a simulated network and
+// clock. That clock starts at 09:00 on 2027-03-01.
+import json
+import keys { FakeKeys }
+import server/db { Schema }
+import server/scenarios { Reply, TestClient, as_user }
+import server/test_db
+import ./database
+import ./main
+
+const admin_token: Str = "the admin's token for tests"
+
+// The test database accepts any client, so its password is empty.
+pub fn test_keys() -> FakeKeys {
+  FakeKeys.with_keys([("DATABASE_URL", "".bytes), ("ADMIN_TOKEN", admin_token.bytes)])
+}
+
+pub fn with_server(scene: fn()) { test_db.run(main.main, database.Migrations.steps, scene) }
+
+fn with_token(name: Str, token: Str) -> TestClient {
+  as_user(name).with_header("authorization", "Bearer {token}")
+}
+
+pub fn admin() -> TestClient { with_token("admin", admin_token) }
+
+pub fn add_account(name: Str, role: Str) -> TestClient {
+  body = json.object().put("name", name).put("role", role).finish()
+  id = admin().post("/accounts", body).int_at("id")
+  with_token(name, admin().post("/accounts/{id}/token", "").text_at("token"))
+}
+
+// An hour of the day before the scene.
+pub fn hour(n: Int) -> Text { "2027-02-28T{n.zero_pad(2)}:00:00.000Z" }
+
+// Returns the status, and for a refusal its code and field too, as in "409 moved_later wafers[0]".
+pub fn outcome(reply: Reply) -> Text {
+  if reply.status() < 400 { return "{reply.status()}" }
+  body = json.parse(reply.body)
+  "{reply.status()} {body.at("code").opt_text() else "-"} {body.at("field").opt_text() else "-"}"
+}
+
+// Here and below, `wafers` has names with spaces between them.
+pub fn lot_report(at: Str, lot: Str, wafers: Str) -> Text {
+  json.object().put("at", at).put("lot", lot).put("wafers", wafers.words().list()).finish()
+}
+
+pub fn arrive(at: Int, lot: Str, wafers: Str) -> Text {
+  outcome(admin().post("/arrivals", lot_report(hour(at), lot, wafers)))
+}

@@ -1,5 +1,6 @@
 // The tables. Every statement in the program is checked against them.
 import server/db
+import server/db_rules
 import server/idempotency_sql
 
 pub type Migrations {}
@@ -35,6 +36,16 @@ pub Migrations is db.Schema {
           lot text,
           primary key (wafer, step));
         create index move_by_lot on move (lot)
+        """,
+    ),
+    db_rules.on_insert(
+      "moves_are_in_order",
+      "move",
+      """
+        new.step = 1 or exists (
+          select 1 from move previous
+          where previous.wafer = new.wafer and previous.step = new.step - 1
+            and previous.at <= new.at)
         """,
     ),
   ]

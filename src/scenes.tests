@@ -47,3 +47,12 @@ pub fn lot_report(at: Str, lot: Str, wafers: Str) -> Text {
 pub fn arrive(at: Int, lot: Str, wafers: Str) -> Text {
   outcome(admin().post("/arrivals", lot_report(hour(at), lot, wafers)))
 }
+
+pub fn move(at: Int, from: Str, to: Str, wafers: Str) -> Text {
+  body = json.object().put("at", hour(at)).put("from", from).put("to", to)
+  outcome(admin().post("/moves", body.put("wafers", wafers.words().list()).finish()))
+}
+
+pub fn depart(at: Int, lot: Str, wafers: Str) -> Text {
+  outcome(admin().post("/departures", lot_report(hour(at), lot, wafers)))
+}

@@ -1,4 +1,4 @@
-// The routes that put wafers in lots.
+// The routes that put wafers in lots, move them between lots and take them out again.
 import error
 import json { Json }
 import sql { Row }
@@ -12,6 +12,8 @@ import ./reports
 
 pub fn add_routes(edit router: http.Router<Text>) {
   router.change("POST /arrivals", record_arrival)
+  router.change("POST /moves", record_move)
+  router.change("POST /departures", record_departure)
 }
 
 type Wafers = List<Name>
@@ -22,6 +24,23 @@ data WafersInLot is Json { at: Moment, lot: Name, wafers: Wafers }
 
 fn record_arrival(recorder: Recorder, edit tx: Tx, arrival: WafersInLot) {
   move_wafers(recorder, edit tx, arrival.wafers, none, Move { at: arrival.at, lot: arrival.lot })
+}
+
+// It's a split if `to` is a new lot, and a regrouping if that has wafers already.
+data Transfer is Json { at: Moment, from: Name, to: Name, wafers: Wafers }
+
+fn record_move(recorder: Recorder, edit tx: Tx, transfer: Transfer) {
+  if transfer.to == transfer.from {
+    fail error.with_field(error.bad_request("must be another lot", code: "same_lot"), "to")
+  }
+
+  move = Move { at: transfer.at, lot: transfer.to }
+  move_wafers(recorder, edit tx, transfer.wafers, transfer.from, move)
+}
+
+fn record_departure(recorder: Recorder, edit tx: Tx, departure: WafersInLot) {
+  move = Move { at: departure.at, lot: none }
+  move_wafers(recorder, edit tx, departure.wafers, departure.lot, move)
 }
 
 // A wafer's moves are numbered from 1.

@@ -1,6 +1,8 @@
 import keys { KeyChecks }
+import tasks
 import server/scenarios
-import /src/scenes { admin, arrive, hour, lot_report, outcome, with_server }
+import server/test_db
+import /src/scenes { admin, arrive, depart, hour, lot_report, move, outcome, with_server }
 
 with scenarios
 with Keys, KeyChecks = scenes.test_keys()
@@ -24,5 +26,61 @@ test "an arrival needs distinct wafers, tidy names and a time that has come" {
 
     expect outcome(admin().post("/arrivals", lot_report("2027-03-01T09:04:00Z", "A", "w1")))
       == "204"
+  })
+}
+
+test "a wafer only leaves the lot that it's in, and not before it joined" {
+  with_server(() => {
+    expect arrive(1, "A", "w1 w2 w3") == "204"
+    expect move(3, "A", "A.1", "w2 w3") == "204"
+    expect move(4, "A", "B", "w1 w2") == "409 not_in_that_lot wafers[1]"
+    expect move(4, "A", "B", "stranger") == "409 not_in_that_lot wafers[0]"
+    expect move(2, "A.1", "B", "w2") == "409 moved_later wafers[0]"
+    expect move(4, "A", "A", "w1") == "400 same_lot to"
+    expect move(3, "A.1", "A", "w3") == "204"
+    expect depart(5, "A", "w1 w2") == "409 not_in_that_lot wafers[1]"
+    expect depart(5, "A", "w1 w3") == "204"
+  })
+}
+
+test "a wafer that has left can't move until it comes back" {
+  with_server(() => {
+    expect arrive(1, "A", "w1") == "204" and depart(3, "A", "w1") == "204"
+    expect move(4, "A", "B", "w1") == "409 not_in_that_lot wafers[0]"
+    expect arrive(2, "B", "w1") == "409 moved_later wafers[0]"
+    expect arrive(4, "B", "w1") == "204"
+  })
+}
+
+test "when several splits want one wafer at once, only one gets it" {
+  with_server(() => {
+    expect arrive(1, "A", "w0 w1 w2 wanted") == "204"
+    outcomes = tasks.map_index(3, i => move(2, "A", "A.{i}", "w{i} wanted"))
+    refused = "409 not_in_that_lot wafers[1]"
+    expect outcomes.count(each => each == "204") == 1
+      and outcomes.count(each => each == refused) == 2
+    expect test_db.rows("select wafer from move where step = 2").size == 2
+  })
+}
+
+test "a retry doesn't move a wafer twice, even if a reply is lost" {
+  with_server(() => {
+    client = admin().with_header("idempotency-key", "k")
+    report = lot_report(hour(1), "A", "w1 w2")
+    _ = simulate(only: [:lost_reply], () => client.post("/arrivals", report))
+    expect client.post("/arrivals", report).status() == 204
+    expect test_db.rows("select wafer from move").size == 2
+  })
+}
+
+test "the database itself refuses a move that's out of order" {
+  with_server(() => {
+    expect arrive(5, "A", "w1") == "204"
+    with db.Pool = db.new_pool(), db.Db = test_db.of_scene() {
+      expect db.execute("insert into move values ('w1', 1, now(), 'B')") fails _
+      expect db.execute("insert into move values ('w1', 3, now(), 'B')") fails _
+      expect db.execute("insert into move values ('w1', 2, '2027-01-01', 'B')") fails _
+      expect db.execute("insert into move values ('w1', 2, now(), 'B')") == 1
+    }
   })
 }

@@ -63,3 +63,8 @@ Moves is tables.Shared { name = "move" }
 
 pub fn moves() -> sql.Rows<Moves> { Moves.rows().read_only() }
 pub fn moves_for(_: Recorder) -> sql.Writable<Moves, sql.Everyone> { Moves.rows() }
+
+pub type Handlings {}
+Handlings is tables.Shared { name = "handling" }
+
+pub fn handlings_for(_: Recorder) -> sql.Writable<Handlings, sql.Everyone> { Handlings.rows() }

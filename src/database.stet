@@ -48,5 +48,17 @@ pub Migrations is db.Schema {
             and previous.at <= new.at)
         """,
     ),
+    db.step(
+      "create_handling",
+      """
+        create table handling (
+          lot text not null,
+          at timestamptz not null,
+          kind text not null check (kind in ('carrier', 'station')),
+          name text not null,
+          primary key (lot, at, kind, name));
+        create index handling_by_time on handling (at)
+        """,
+    ),
   ]
 }

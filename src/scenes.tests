@@ -56,3 +56,7 @@ pub fn move(at: Int, from: Str, to: Str, wafers: Str) -> Text {
 pub fn depart(at: Int, lot: Str, wafers: Str) -> Text {
   outcome(admin().post("/departures", lot_report(hour(at), lot, wafers)))
 }
+
+pub fn handling_record(at: Str, lot: Str, kind: Str, name: Str) -> Text {
+  json.object().put("lot", lot).put("at", at).put("kind", kind).put("name", name).finish()
+}

@@ -1,5 +1,11 @@
 // What the routes that take reports from the factory have in common.
 import error
+import json { Json }
+
+pub type Batch<T> = List<T> where it.size <= 10_000, "can have at most 10000 records"
+
+// A record has no id apart from what it says, so one that's already saved is just counted.
+pub data Receipt is Json { added: Int, repeated: Int }
 
 // How far a sender's clock may be ahead of ours.
 const clock_allowance = 5m

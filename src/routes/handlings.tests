@@ -1,0 +1,48 @@
+import keys { KeyChecks }
+import tasks
+import server/scenarios { Reply }
+import server/test_db
+import /src/scenes { admin, arrive, handling_record, hour, outcome, with_server }
+
+with scenarios
+with Keys, KeyChecks = scenes.test_keys()
+
+fn post(records: [Text]) -> Reply {
+  admin().post("/handlings", `{"handlings":[` + records.join(",") + "]}")
+}
+
+test "a record that's sent again is only kept once" {
+  with_server(() => {
+    expect arrive(1, "A", "w1") == "204"
+    carrier = handling_record(hour(2), "A", "carrier", "X")
+    station = handling_record(hour(2), "A", "station", "X")
+    expect post([carrier, carrier]).body == `{"added":1,"repeated":1}`
+    expect post([station, carrier]).body == `{"added":1,"repeated":1}`
+
+    in_another_zone = handling_record("2027-02-28T04:00:00+02:00", "A", "carrier", "X")
+    expect post([in_another_zone]).body == `{"added":0,"repeated":1}`
+  })
+}
+
+test "one bad record refuses its whole batch" {
+  with_server(() => {
+    expect arrive(1, "A", "w1") == "204"
+    good = handling_record(hour(2), "A", "carrier", "X")
+    misspelled = handling_record(hour(2), "a", "carrier", "X")
+    expect outcome(post([good, misspelled])) == "409 unknown_lot handlings[1].lot"
+    future = handling_record("2072-02-28T04:00:00Z", "A", "carrier", "X")
+    expect outcome(post([good, future])) == "400 bad_time handlings[1].at"
+    robot = handling_record(hour(2), "A", "robot", "X")
+    expect outcome(post([good, robot])) == "400 - handlings[1].kind"
+    expect test_db.rows("select lot from handling").is_empty()
+  })
+}
+
+test "senders of the same records at once add each of them once" {
+  with_server(() => {
+    expect arrive(1, "A", "w1") == "204"
+    records = ["X", "Y", "Z"].map(name => handling_record(hour(2), "A", "station", name))
+    added = tasks.map_index(3, i => post([records[i], records[(i + 1) % 3]]).int_at("added"))
+    expect added.sum() == 3 and test_db.rows("select lot from handling").size == 3
+  })
+}

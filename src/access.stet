@@ -68,3 +68,10 @@ pub type Handlings {}
 Handlings is tables.Shared { name = "handling" }
 
 pub fn handlings_for(_: Recorder) -> sql.Writable<Handlings, sql.Everyone> { Handlings.rows() }
+
+pub type Inspections {}
+Inspections is tables.Shared { name = "inspection" }
+
+pub fn inspections_for(_: Recorder) -> sql.Writable<Inspections, sql.Everyone> {
+  Inspections.rows()
+}

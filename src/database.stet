@@ -60,5 +60,15 @@ pub Migrations is db.Schema {
         create index handling_by_time on handling (at)
         """,
     ),
+    db.step(
+      "create_inspection",
+      """
+        create table inspection (
+          wafer text not null,
+          at timestamptz not null,
+          result text not null check (result in ('clean', 'scratched')),
+          primary key (wafer, at, result))
+        """,
+    ),
   ]
 }

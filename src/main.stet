@@ -13,12 +13,14 @@ import ./access { Role }
 import ./database
 import ./routes/accounts
 import ./routes/handlings
+import ./routes/inspections
 import ./routes/moves
 
 fn add_routes(edit router: http.Router<Text>) {
   accounts.add_routes(edit router)
   moves.add_routes(edit router)
   handlings.add_routes(edit router)
+  inspections.add_routes(edit router)
   router.health("/healthz", () => true)
 }
 

@@ -18,7 +18,7 @@ test "only staff hand out tokens, and a new token ends the last one" {
 test "an engineer can't change the records, and nor can a stranger" {
   with_server(() => {
     engineer = add_account("eve", "engineer")
-    for path in ["/arrivals", "/moves", "/departures", "/handlings"] {
+    for path in ["/arrivals", "/moves", "/departures", "/handlings", "/inspections"] {
       expect engineer.post(path, `{}`).status() == 403
       expect anonymous().post(path, `{}`).status() == 401
     }

@@ -60,3 +60,7 @@ pub fn depart(at: Int, lot: Str, wafers: Str) -> Text {
 pub fn handling_record(at: Str, lot: Str, kind: Str, name: Str) -> Text {
   json.object().put("lot", lot).put("at", at).put("kind", kind).put("name", name).finish()
 }
+
+pub fn inspection_record(at: Str, wafer: Str, result: Str) -> Text {
+  json.object().put("wafer", wafer).put("at", at).put("result", result).finish()
+}

@@ -1,0 +1,39 @@
+// The routes for inspectors' reports, which may come late and in any order.
+import error
+import json { Json }
+import sql { Row }
+import server/db { Tx }
+import server/http
+import server/verbs { Verbs }
+import /src/access { Recorder }
+import /src/core/findings { Outcome }
+import /src/core/names { Name }
+import ./reports { Batch, Receipt }
+
+pub fn add_routes(edit router: http.Router<Text>) {
+  router.change("POST /inspections", record_inspections)
+}
+
+data NewInspection is Json, Row { wafer: Name, at: Moment, result: Outcome }
+data NewInspections is Json { inspections: Batch<NewInspection> }
+
+fn record_inspections(recorder: Recorder, edit tx: Tx, report: NewInspections) -> Receipt {
+  rows = report.inspections
+  known = known_wafers(edit tx, rows.map(each => each.wafer))
+  for index, new in rows {
+    reports.check_time(new.at, "inspections[{index}].at")
+    if not known.has(new.wafer) {
+      unknown = error.conflict("has never been in a lot", code: "unknown_wafer")
+      fail error.with_field(unknown, "inspections[{index}].wafer")
+    }
+  }
+
+  added = tx.insert_all(access.inspections_for(recorder), rows, on_conflict: "do nothing")
+  Receipt { added, repeated: rows.size - added }
+}
+
+fn known_wafers(edit tx: Tx, wafers: [Name]) -> Set<Text> {
+  Set.of(
+    tx.all<Text>("select wafer from {access.moves()} where wafer = any({wafers}) and step = 1")
+  )
+}

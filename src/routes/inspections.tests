@@ -1,0 +1,34 @@
+import keys { KeyChecks }
+import server/scenarios { Reply }
+import server/test_db
+import /src/scenes { admin, arrive, hour, inspection_record, outcome, with_server }
+
+with scenarios
+with Keys, KeyChecks = scenes.test_keys()
+
+fn post(records: [Text]) -> Reply {
+  admin().post("/inspections", `{"inspections":[` + records.join(",") + "]}")
+}
+
+test "an inspection that's sent again is only kept once, and one that disagrees is kept too" {
+  with_server(() => {
+    expect arrive(1, "A", "w1") == "204"
+    clean = inspection_record(hour(2), "w1", "clean")
+    expect post([clean]).body == `{"added":1,"repeated":0}`
+    expect post([clean, inspection_record(hour(2), "w1", "scratched")]).body
+      == `{"added":1,"repeated":1}`
+    expect post([]).body == `{"added":0,"repeated":0}`
+  })
+}
+
+test "one bad inspection refuses its whole batch" {
+  with_server(() => {
+    expect arrive(1, "A", "w1") == "204"
+    good = inspection_record(hour(2), "w1", "scratched")
+    stranger = inspection_record(hour(2), "w2", "clean")
+    expect outcome(post([good, stranger])) == "409 unknown_wafer inspections[1].wafer"
+    future = inspection_record("2072-02-28T04:00:00Z", "w1", "clean")
+    expect outcome(post([good, future])) == "400 bad_time inspections[1].at"
+    expect test_db.rows("select wafer from inspection").is_empty()
+  })
+}

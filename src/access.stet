@@ -67,10 +67,13 @@ pub fn moves_for(_: Recorder) -> sql.Writable<Moves, sql.Everyone> { Moves.rows(
 pub type Handlings {}
 Handlings is tables.Shared { name = "handling" }
 
+pub fn handlings() -> sql.Rows<Handlings> { Handlings.rows().read_only() }
 pub fn handlings_for(_: Recorder) -> sql.Writable<Handlings, sql.Everyone> { Handlings.rows() }
 
 pub type Inspections {}
 Inspections is tables.Shared { name = "inspection" }
+
+pub fn inspections() -> sql.Rows<Inspections> { Inspections.rows().read_only() }
 
 pub fn inspections_for(_: Recorder) -> sql.Writable<Inspections, sql.Everyone> {
   Inspections.rows()

@@ -14,6 +14,7 @@ import ./database
 import ./routes/accounts
 import ./routes/handlings
 import ./routes/inspections
+import ./routes/journeys
 import ./routes/moves
 
 fn add_routes(edit router: http.Router<Text>) {
@@ -21,6 +22,7 @@ fn add_routes(edit router: http.Router<Text>) {
   moves.add_routes(edit router)
   handlings.add_routes(edit router)
   inspections.add_routes(edit router)
+  journeys.add_routes(edit router)
   router.health("/healthz", () => true)
 }
 

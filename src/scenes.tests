@@ -64,3 +64,22 @@ pub fn handling_record(at: Str, lot: Str, kind: Str, name: Str) -> Text {
 pub fn inspection_record(at: Str, wafer: Str, result: Str) -> Text {
   json.object().put("wafer", wafer).put("at", at).put("result", result).finish()
 }
+
+pub fn post_batch(name: Str, records: [Text]) -> Reply {
+  admin().post("/{name}", "\{\"{name}\":[{records.join(",")}]\}")
+}
+
+pub fn handle(at: Int, lot: Str, kind: Str, name: Str) {
+  expect post_batch("handlings", [handling_record(hour(at), lot, kind, name)]).status() == 200
+}
+
+pub fn inspect(at: Int, result: Str, wafers: Str) {
+  records = wafers.words().map(wafer => inspection_record(hour(at), wafer, result))
+  expect post_batch("inspections", records).status() == 200
+}
+
+// The names of the carriers and stations that handled the wafer, in order.
+pub fn journey_of(wafer: Str) -> Text {
+  journey = json.parse(admin().get("/journey?wafer={wafer}").body)
+  journey.at("handlings").items().map(step => step.at("name").text()).join(" ")
+}

@@ -1,4 +1,5 @@
 // Which lot a wafer belonged to, and when. A split or a regrouping is a move of each of its wafers.
+import json { Json }
 import sql { Row }
 
 // From `at` until its next move, the wafer is in `lot`, or out of the factory if that's none.
@@ -18,4 +19,54 @@ pub fn refusal(latest: Move?, source: Text?, at: Moment) -> Refusal? {
   if move.at > at { return :moved_later }
   if move.lot == source { return none }
   if source is none { :already_in_a_lot } else { :not_in_that_lot }
+}
+
+// A wafer's moves, in the order that it made them.
+pub type Moves = List<Move> where it.is_sorted_by(move => move.at)
+
+// A wafer belongs to a lot from the moment that it joins, and not at the moment that it leaves.
+pub data Stay is Json { lot: Text, since: Moment, until: Moment? }
+
+pub spec fn Stay.covers(self, lot: Str, at: Moment) -> Bool {
+  @lot == lot and @since <= at and match @until {
+    some(until) => at < until
+    none => true
+  }
+}
+
+// The wafer's last move up to that time was into that lot.
+pub spec fn belonged(moves: [Move], lot: Str, at: Moment) -> Bool {
+  any i in 0..moves.size { placed(moves, i, lot, at) }
+}
+
+spec fn placed(moves: [Move], i: Int, lot: Str, at: Moment) -> Bool {
+  0 <= i < moves.size
+    and moves[i].lot is some(joined)
+    and joined == lot
+    and moves[i].at <= at
+    and every later in i + 1..moves.size { at < moves[later].at }
+}
+
+pub proof fn never_in_two_lots(moves: [Move], one: Str, other: Str, at: Moment) {
+  claim if belonged(moves, one, at) and belonged(moves, other, at) { one == other }
+}
+
+pub fn stays(moves: Moves) -> List<Stay> {
+  claim every lot: Text, at: Moment {
+    (any stay in result { stay.covers(lot, at) }) == belonged(moves, lot, at)
+  }
+
+  prove moves.sorted((a, b) => a.at < b.at)
+  var found = List<Stay>()
+  for index, move in moves {
+    invariant every lot: Text, at: Moment {
+      (any stay in found { stay.covers(lot, at) })
+        == any i in 0..index { placed(moves, i, lot, at) }
+    }
+
+    lot = move.lot else continue
+    found.push(Stay { lot, since: move.at, until: moves.get(index + 1)?.at })
+  }
+
+  found
 }

@@ -2,14 +2,12 @@ import keys { KeyChecks }
 import tasks
 import server/scenarios { Reply }
 import server/test_db
-import /src/scenes { admin, arrive, handling_record, hour, outcome, with_server }
+import /src/scenes { arrive, handling_record, hour, outcome, with_server }
 
 with scenarios
 with Keys, KeyChecks = scenes.test_keys()
 
-fn post(records: [Text]) -> Reply {
-  admin().post("/handlings", `{"handlings":[` + records.join(",") + "]}")
-}
+fn post(records: [Text]) -> Reply { scenes.post_batch("handlings", records) }
 
 test "a record that's sent again is only kept once" {
   with_server(() => {

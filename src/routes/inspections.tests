@@ -1,14 +1,12 @@
 import keys { KeyChecks }
 import server/scenarios { Reply }
 import server/test_db
-import /src/scenes { admin, arrive, hour, inspection_record, outcome, with_server }
+import /src/scenes { arrive, hour, inspection_record, outcome, with_server }
 
 with scenarios
 with Keys, KeyChecks = scenes.test_keys()
 
-fn post(records: [Text]) -> Reply {
-  admin().post("/inspections", `{"inspections":[` + records.join(",") + "]}")
-}
+fn post(records: [Text]) -> Reply { scenes.post_batch("inspections", records) }
 
 test "an inspection that's sent again is only kept once, and one that disagrees is kept too" {
   with_server(() => {

@@ -1,0 +1,49 @@
+// The route that shows where one wafer has been.
+import error
+import json { Json }
+import server/db { Tx }
+import server/http { SignedIn }
+import server/verbs { Verbs }
+import /src/access
+import /src/core/findings { Inspection }
+import /src/core/handling { Handling, HandlingLog, Kind }
+import /src/core/lineage { Move, Stay }
+import /src/core/names { Name }
+
+pub fn add_routes(edit router: http.Router<Text>) { router.query("GET /journey", show_journey) }
+
+// A name goes in the query, where it can have slashes and dots.
+data OfWafer is http.Query { wafer: Name }
+
+data Step is Json { lot: Text, at: Moment, kind: Kind, name: Text }
+
+data Journey is Json {
+  wafer: Text,
+  stays: List<Stay>,
+  handlings: List<Step>,
+  inspections: List<Inspection>,
+}
+
+fn show_journey(_: SignedIn<Text>, edit tx: Tx, query: OfWafer) -> Journey {
+  wafer = query.wafer
+  moves = tx.all<Move>("select * from {access.moves()} where wafer = {wafer} order by step")
+  arrival = error.found(moves.first())
+  lots = moves.filter_map(move => move.lot)
+  log = HandlingLog.of(tx.all<Handling>("""
+    select * from {access.handlings()}
+    where lot = any({lots}) and at >= {arrival.at} order by at, kind, name
+    """))
+
+  Journey {
+    wafer,
+    stays: lineage.stays(moves),
+    handlings: log.journey(moves).map(record => step_of(record)),
+    inspections: tx.all<Inspection>(
+      "select * from {access.inspections()} where wafer = {wafer} order by at, result"
+    ),
+  }
+}
+
+fn step_of(record: Handling) -> Step {
+  Step { lot: record.lot, at: record.at, kind: record.equipment.kind, name: record.equipment.name }
+}

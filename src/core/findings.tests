@@ -1,6 +1,6 @@
+import ./samples { clean, scratched }
+
 fn at(second: Int) -> Moment { Moment.from_seconds(second) }
-fn clean(second: Int) -> Inspection { Inspection { at: at(second), result: :clean } }
-fn scratched(second: Int) -> Inspection { Inspection { at: at(second), result: :scratched } }
 
 // The seconds from 0 to 9 whose handling the inspections say something about.
 fn seconds_covered(inspections: [Inspection]) -> List<Int> {

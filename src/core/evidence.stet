@@ -1,0 +1,100 @@
+// What one wafer says about each carrier and station that it passed through.
+import ./findings { Findings, Inspection }
+import ./handling { Equipment, Handling, HandlingLog }
+import ./lineage { Moves }
+
+pub data Wafer { name: Text, moves: Moves, inspections: List<Inspection> }
+
+// For a wafer, the first of these that holds of any equipment is the most telling.
+pub type Verdict =
+  | implicated         // The wafer is scratched, and this equipment may have done it.
+  | damaged_elsewhere  // It's scratched, but that happened before or after this equipment had it.
+  | clean              // It was found clean after this equipment had it.
+  | uninspected        // Nobody has looked since this equipment had it.
+
+// Has an entry for each piece of equipment that touched the wafer, however often it did.
+pub fn Wafer.verdicts(self, log: HandlingLog) -> Map<Equipment, Verdict> {
+  claim every equipment: Equipment { result.get(equipment) == @verdict(log, equipment) }
+
+  seen = Findings.of(@inspections)
+  is_damaged = seen is :damaged(_, _)
+  telling: Verdict = if is_damaged { :implicated } else { :clean }
+  otherwise: Verdict = if is_damaged { :damaged_elsewhere } else { :uninspected }
+
+  var verdicts = Map<Equipment, Verdict>()
+  journey = log.journey(@moves)
+  for index, record in journey {
+    invariant every equipment: Equipment {
+      verdicts.get(equipment)
+        == if any past in journey[..index] {
+          past.equipment == equipment and seen.bears_on(past.at)
+        } {
+          some(telling)
+        } else if any past in journey[..index] { past.equipment == equipment } {
+          some(otherwise)
+        } else {
+          none
+        }
+    }
+
+    edit verdict = verdicts.get_or_insert(record.equipment, otherwise)
+    if seen.bears_on(record.at) { verdict = telling }
+  }
+
+  verdicts
+}
+
+// ## The same in terms of the raw records, for claims
+
+spec fn Wafer.inherits(self, log: HandlingLog, record: Handling) -> Bool {
+  log.has(record) and lineage.belonged(@moves, record.lot, record.at)
+}
+
+pub spec fn Wafer.passed_through(self, log: HandlingLog, equipment: Equipment) -> Bool {
+  any record: Handling { @inherits(log, record) and record.equipment == equipment }
+}
+
+spec fn Wafer.implicates(self, log: HandlingLog, equipment: Equipment) -> Bool {
+  any record: Handling {
+    @inherits(log, record)
+      and record.equipment == equipment
+      and findings.may_have_scratched(@inspections, record.at)
+  }
+}
+
+spec fn Wafer.vouches_for(self, log: HandlingLog, equipment: Equipment) -> Bool {
+  any record: Handling {
+    @inherits(log, record)
+      and record.equipment == equipment
+      and findings.did_no_harm(@inspections, record.at)
+  }
+}
+
+pub spec fn Wafer.verdict(self, log: HandlingLog, equipment: Equipment) -> Verdict? {
+  if not @passed_through(log, equipment) { return none }
+  if @implicates(log, equipment) { return :implicated }
+  if findings.is_scratched(@inspections) { return :damaged_elsewhere }
+  if @vouches_for(log, equipment) { :clean } else { :uninspected }
+}
+
+// Nothing is blamed for a scratch that was seen before it had the wafer.
+pub proof fn blame_needs_an_opportunity(wafer: Wafer, log: HandlingLog, equipment: Equipment) {
+  claim if wafer.verdict(log, equipment) is some(:implicated) {
+    any record: Handling {
+      wafer.inherits(log, record)
+        and record.equipment == equipment
+        and every seen in wafer.inspections { seen.result == :clean or record.at <= seen.at }
+    }
+  }
+}
+
+// Nothing is cleared by a wafer that was ever scratched, or was only inspected beforehand.
+pub proof fn clearing_needs_a_later_look(wafer: Wafer, log: HandlingLog, equipment: Equipment) {
+  claim if wafer.verdict(log, equipment) is some(:clean) {
+    (every seen in wafer.inspections { seen.result == :clean }) and any record: Handling {
+      wafer.inherits(log, record)
+        and record.equipment == equipment
+        and any seen in wafer.inspections { record.at <= seen.at }
+    }
+  }
+}

@@ -1,0 +1,106 @@
+// Counts the wafers that each carrier and station touched.
+import json { Json }
+import ./evidence { Verdict, Wafer }
+import ./handling { Equipment, HandlingLog }
+
+pub data Factory { wafers: List<Wafer>, log: HandlingLog }
+  where Set.of(wafers.map(wafer => wafer.name)).size == wafers.size
+
+// The implicated wafers are among the damaged ones.
+pub data Counts is Json {
+  touched: Int = 0,
+  damaged: Int = 0,
+  clean: Int = 0,
+  uninspected: Int = 0,
+  implicated: Int = 0,
+}
+
+fn Counts.add(edit self, verdict: Verdict) {
+  @touched += 1
+  match verdict {
+    :implicated => {
+      @damaged += 1
+      @implicated += 1
+    }
+    :damaged_elsewhere => @damaged += 1
+    :clean => @clean += 1
+    :uninspected => @uninspected += 1
+  }
+}
+
+// `overall` counts each wafer that anything touched, as if all the equipment were one machine.
+pub data Tally { overall: Counts, by_equipment: Map<Equipment, Counts> }
+
+pub fn Factory.tally(self) -> Tally {
+  claim every equipment: Equipment {
+    are_counts_of(counts_in(result.by_equipment, equipment), equipment, @wafers, @log)
+  }
+
+  var overall = Counts {}, by_equipment = Map<Equipment, Counts>()
+  for index, wafer in @wafers {
+    invariant every equipment: Equipment {
+      are_counts_of(counts_in(by_equipment, equipment), equipment, @wafers[..index], @log)
+    }
+
+    verdicts = wafer.verdicts(@log)
+    add_each(edit by_equipment, verdicts)
+    if most_telling(verdicts) is some(verdict) { overall.add(verdict) }
+  }
+
+  Tally { overall, by_equipment }
+}
+
+fn add_each(edit by_equipment: Map<Equipment, Counts>, verdicts: Map<Equipment, Verdict>) {
+  claim every equipment: Equipment {
+    grew_by(
+      counts_in(old by_equipment, equipment),
+      counts_in(by_equipment, equipment),
+      verdicts.get(equipment),
+    )
+  }
+
+  for equipment, verdict in verdicts {
+    invariant every other: Equipment {
+      grew_by(
+        counts_in(old by_equipment, other),
+        counts_in(by_equipment, other),
+        if _rest.has(other) { none } else { verdicts.get(other) },
+      )
+    }
+
+    by_equipment.get_or_insert(equipment, Counts {}).add(verdict)
+  }
+}
+
+fn most_telling(verdicts: Map<Equipment, Verdict>) -> Verdict? {
+  Verdict.all.first_where(wanted => verdicts.any((_, verdict) => verdict == wanted))
+}
+
+// ## For claims
+
+pub spec fn counts_in(by_equipment: Map<Equipment, Counts>, equipment: Equipment) -> Counts {
+  by_equipment.get(equipment) else Counts {}
+}
+
+spec fn grew_by(before: Counts, after: Counts, verdict: Verdict?) -> Bool {
+  after.touched == before.touched + Int(verdict is not none)
+    and after.damaged == before.damaged + Int(verdict is some(:implicated | :damaged_elsewhere))
+    and after.clean == before.clean + Int(verdict is some(:clean))
+    and after.uninspected == before.uninspected + Int(verdict is some(:uninspected))
+    and after.implicated == before.implicated + Int(verdict is some(:implicated))
+}
+
+pub spec fn are_counts_of(
+  counts: Counts,
+  equipment: Equipment,
+  wafers: [Wafer],
+  log: HandlingLog,
+) -> Bool {
+  counts.touched == wafers.count(wafer => wafer.passed_through(log, equipment))
+    and counts.touched == counts.damaged + counts.clean + counts.uninspected
+    and counts.implicated
+      == wafers.count(wafer => wafer.verdict(log, equipment) is some(:implicated))
+    and counts.clean == wafers.count(wafer => wafer.verdict(log, equipment) is some(:clean))
+    and counts.uninspected
+      == wafers.count(wafer => wafer.verdict(log, equipment) is some(:uninspected))
+}

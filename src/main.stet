@@ -16,6 +16,7 @@ import ./routes/handlings
 import ./routes/inspections
 import ./routes/journeys
 import ./routes/moves
+import ./routes/suspects
 
 fn add_routes(edit router: http.Router<Text>) {
   accounts.add_routes(edit router)
@@ -23,6 +24,7 @@ fn add_routes(edit router: http.Router<Text>) {
   handlings.add_routes(edit router)
   inspections.add_routes(edit router)
   journeys.add_routes(edit router)
+  suspects.add_routes(edit router)
   router.health("/healthz", () => true)
 }
 

@@ -29,7 +29,7 @@ test "an engineer can read the records, and a stranger can't" {
   with_server(() => {
     expect scenes.arrive(1, "A", "w1") == "204"
     engineer = add_account("eve", "engineer")
-    for path in ["/journey?wafer=w1"] {
+    for path in ["/journey?wafer=w1", "/suspects"] {
       expect engineer.get(path).status() == 200 and anonymous().get(path).status() == 401
     }
   })

@@ -1,0 +1,79 @@
+// Reads all that an analysis needs from the database.
+import error
+import sql { Row }
+import server/db { Tx }
+import ./access
+import ./core/evidence { Wafer }
+import ./core/findings { Inspection }
+import ./core/handling { Handling, HandlingLog }
+import ./core/lineage { Move }
+import ./core/tally { Factory }
+
+// It includes `from`, and not `to`. An end that's none is open.
+pub data Period { from: Moment?, to: Moment? }
+
+data MoveRow is Row { wafer: Text, move: Move }
+data InspectionRow is Row { wafer: Text, inspection: Inspection }
+
+pub type Records {
+  handlings: List<Handling>,
+  moves: List<MoveRow>,
+  inspections: List<InspectionRow>,
+}
+
+// Reads the period's handling, and the whole history of each wafer that has been in one of those
+// lots. An inspection often comes long after the handling that it speaks of.
+//
+// It fails if a table has more than `most_rows` to give, since a ranking of just some of them could
+// name the wrong suspect.
+pub fn load(edit tx: Tx, period: Period, most_rows: Size) -> Records {
+  var handled = access.handlings()
+  if period.from is some(from) { handled = handled.where("at >= {from}") }
+  if period.to is some(to) { handled = handled.where("at < {to}") }
+
+  handlings = tx.all<Handling>("select * from {handled} limit {most_rows + 1}")
+  check_size(handlings.size, most_rows)
+
+  moves = tx.all<MoveRow>("""
+    select * from {access.moves()} where move.wafer in (
+      select member.wafer from {access.moves()} member
+      where member.lot in (select handling.lot from {handled}))
+    order by move.wafer, move.step limit {most_rows + 1}
+    """)
+  check_size(moves.size, most_rows)
+
+  inspections = tx.all<InspectionRow>("""
+    select * from {access.inspections()} where inspection.wafer in (
+      select member.wafer from {access.moves()} member
+      where member.lot in (select handling.lot from {handled}))
+    limit {most_rows + 1}
+    """)
+  check_size(inspections.size, most_rows)
+
+  Records { handlings, moves, inspections }
+}
+
+fn check_size(rows: Int, most_rows: Size) {
+  if rows > most_rows {
+    fail error.new(
+      422,
+      "there are too many records, so narrow from and to",
+      code: "period_too_long",
+    )
+  }
+}
+
+pub fn Records.to_factory(self) -> Factory {
+  var inspections = Map<Text, List<Inspection>>()
+  for row in @inspections {
+    inspections.get_or_insert(row.wafer, []).push(row.inspection)
+  }
+
+  wafers = @moves.chunks_by(row => row.wafer[..]).map(rows => Wafer {
+    name: rows[0].wafer,
+    moves: rows.map(row => row.move),
+    inspections: inspections.get(rows[0].wafer) else [],
+  })
+
+  Factory { wafers, log: HandlingLog.of(@handlings) }
+}

@@ -1,0 +1,81 @@
+import keys { KeyChecks }
+import server/scenarios
+import server/test_db
+import /src/scenes { admin, arrive, handle, hour, inspect, move, outcome, with_server }
+
+with scenarios
+with Keys, KeyChecks = scenes.test_keys()
+
+// Carrier BAD holds lot MIX, which was gathered from A and B. Its wafers then go home, so by lot
+// alone nothing sets the scratched ones apart.
+fn scratch_in_a_mixed_lot() {
+  expect arrive(0, "A", "a1 a2 a3") == "204" and arrive(0, "B", "b1 b2 b3") == "204"
+  handle(1, "A", "station", "ETCH")
+  handle(1, "B", "station", "POLISH")
+  expect move(2, "A", "MIX", "a1") == "204" and move(2, "B", "MIX", "b1 b3") == "204"
+  handle(3, "MIX", "carrier", "BAD")
+  expect move(4, "MIX", "A", "a1") == "204" and move(4, "MIX", "B", "b1 b3") == "204"
+  handle(5, "A", "station", "WASH")
+  handle(5, "B", "station", "WASH")
+  inspect(6, "scratched", "a1 b1")
+  inspect(6, "clean", "a2 b2")
+}
+
+// Each suspect is shown with its damaged, clean and uninspected counts.
+fn suspects(query: Str) -> Text {
+  reply = admin().get("/suspects?{query}")
+  expect reply.status() == 200
+  json.parse(reply.body)
+    .at("suspects")
+    .items()
+    .map(suspect => {
+      counts =
+        ["damaged", "clean", "uninspected"].map(name => "{suspect.at("wafers").at(name).int()}")
+      "{suspect.at("name").text()}:{counts.join("/")}"
+    })
+    .join(" ")
+}
+
+test "the carrier of a lot that has since been broken up ranks first" {
+  with_server(() => {
+    scratch_in_a_mixed_lot()
+    expect suspects("") == "BAD:2/0/1 WASH:2/2/2 ETCH:1/1/1 POLISH:1/1/1"
+
+    reply = admin().get("/suspects?limit=1")
+    expect reply.json_at("wafers")
+      == `{"touched":6,"damaged":2,"clean":2,"uninspected":2,"implicated":2}`
+    expect reply.int_at("suspect_count") == 4
+    expect reply.json_at("suspects")
+      == `[{"kind":"carrier","name":"BAD","score":1,`
+        + `"wafers":{"touched":3,"damaged":2,"clean":0,"uninspected":1,"implicated":2}}]`
+  })
+}
+
+test "a period has the handling at its start and not at its end, and any inspection counts" {
+  with_server(() => {
+    scratch_in_a_mixed_lot()
+    expect suspects("from={hour(3)}&to={hour(5)}") == "BAD:2/0/1"
+    expect suspects("from={hour(4)}") == "WASH:2/2/2"
+    expect suspects("to={hour(1)}") == ""
+    expect suspects("from=0000-01-01T00:00:00Z&to=9999-12-31T23:59:59Z") == suspects("")
+    expect outcome(admin().get("/suspects?from={hour(3)}&to={hour(3)}")) == "400 bad_time to"
+  })
+}
+
+test "a period with too many records is refused, and not ranked in part" {
+  with_server(() => {
+    expect arrive(0, "A", "w1") == "204"
+    handle(1, "A", "station", "ETCH")
+    match each("handlings", "moves", "inspections") {
+      "handlings" => handle(2, "A", "station", "ETCH")
+      "moves" => expect move(2, "A", "B", "w1") == "204"
+      else => for at in 2..=3 { inspect(at, "clean", "w1") }
+    }
+
+    with db.Pool = db.new_pool(), db.Db = test_db.of_scene() {
+      ever = Period { from: none, to: none }
+      expect db.snapshot(tx => records.load(edit tx, ever, 1)) fails error.Error { status: 422, .. }
+      expect db.snapshot(tx => records.load(edit tx, ever, 2)).to_factory().wafers.size == 1
+    }
+  })
+}

@@ -1,11 +1,12 @@
-// The route that ranks the suspects.
+// The route that ranks the suspects, and says which wafers to inspect next.
 import error
 import json { Json }
 import server/db
 import server/http { SignedIn }
 import server/verbs { Verbs }
-import /src/core/handling { Kind }
+import /src/core/handling { Equipment, Kind }
 import /src/core/ranking { Suspect }
+import /src/core/suggestions { Suggestion }
 import /src/core/tally { Counts, Factory }
 import /src/records { Period }
 
@@ -20,12 +21,19 @@ pub fn add_routes(edit router: http.Router<Text>) {
 
 type Limit = Int where 1 <= it <= 10_000
 
+// The limit applies to each of the answer's lists.
 data Question is http.Query { from: Moment? = none, to: Moment? = none, limit: Limit = 20 }
 
 data RankedSuspect is Json { kind: Kind, name: Text, score: F64, wafers: Counts }
+data WaferToInspect is Json { wafer: Text, lot: Text, tests: Equipment }
 
 // `suspect_count` includes those that are past the limit.
-data Answer is Json { wafers: Counts, suspect_count: Int, suspects: List<RankedSuspect> }
+data Answer is Json {
+  wafers: Counts,
+  suspect_count: Int,
+  suspects: List<RankedSuspect>,
+  inspect_next: List<WaferToInspect>,
+}
 
 fn show_suspects(_: SignedIn<Text>, request: http.Request, question: Question) -> Answer {
   if question.from is some(from) and question.to is some(to) and to <= from {
@@ -40,10 +48,12 @@ fn show_suspects(_: SignedIn<Text>, request: http.Request, question: Question) -
 fn answer(factory: Factory, question: Question) -> Answer {
   found = factory.tally()
   ranked = ranking.rank(found)
+  suggested = suggestions.suggest(factory, ranked)
   Answer {
     wafers: found.overall,
     suspect_count: ranked.size,
     suspects: ranked.first_items(question.limit).map(suspect => shown(suspect, found.overall)),
+    inspect_next: suggested.first_items(question.limit).map(each => to_inspect(each)),
   }
 }
 
@@ -54,4 +64,8 @@ fn shown(suspect: Suspect, overall: Counts) -> RankedSuspect {
     score: suspect.score(overall),
     wafers: suspect.counts,
   }
+}
+
+fn to_inspect(suggestion: Suggestion) -> WaferToInspect {
+  WaferToInspect { wafer: suggestion.wafer, lot: suggestion.lot, tests: suggestion.tests }
 }

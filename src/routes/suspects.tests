@@ -1,7 +1,7 @@
 import keys { KeyChecks }
 import server/scenarios
 import server/test_db
-import /src/scenes { admin, arrive, handle, hour, inspect, move, outcome, with_server }
+import /src/scenes { admin, arrive, depart, handle, hour, inspect, move, outcome, with_server }
 
 with scenarios
 with Keys, KeyChecks = scenes.test_keys()
@@ -77,5 +77,22 @@ test "a period with too many records is refused, and not ranked in part" {
       expect db.snapshot(tx => records.load(edit tx, ever, 1)) fails error.Error { status: 422, .. }
       expect db.snapshot(tx => records.load(edit tx, ever, 2)).to_factory().wafers.size == 1
     }
+  })
+}
+
+test "a suggested wafer is named with its present lot, until it's inspected or leaves" {
+  with_server(() => {
+    scratch_in_a_mixed_lot()
+    expect move(7, "A", "HOLD", "a3") == "204"
+    expect admin().get("/suspects").json_at("inspect_next")
+      == `[{"wafer":"a3","lot":"HOLD","tests":{"kind":"station","name":"WASH"}}]`
+
+    if each(true, false) {
+      inspect(8, "clean", "a3")
+    } else {
+      expect depart(8, "HOLD", "a3") == "204"
+    }
+
+    expect admin().get("/suspects").json_at("inspect_next") == "[]"
   })
 }

@@ -1,0 +1,143 @@
+// Picks the wafers whose inspection would best tell the top two suspects apart.
+import ./evidence { Verdict, Wafer }
+import ./handling { Equipment, HandlingLog }
+import ./ranking { Suspect }
+import ./tally { Factory }
+
+// The wafer is now in `lot`. It passed through `tests`, and not the other of the top two.
+// `rival_points` says how readily a scratch on it could be put down to some third suspect instead.
+pub data Suggestion { wafer: Text, lot: Text, tests: Equipment, rival_points: Int }
+
+// Returns every wafer that's worth a look, the best first. The two suspects take turns, so that an
+// inspector who only gets through the first few has tested both.
+pub fn suggest(factory: Factory, ranked: [Suspect]) -> List<Suggestion> {
+  claim if ranked.size < 2 {
+    result.is_empty()
+  } else {
+    are_all_that_separate(
+      result,
+      factory.wafers,
+      factory.log,
+      ranked[0].equipment,
+      ranked[1].equipment,
+    )
+  }
+
+  [first, second, ..] = ranked else return []
+  rivals = Map.of(ranked[2..], suspect => (suspect.equipment, max(suspect.points, 0)))
+
+  var found = List<Suggestion>()
+  for index, wafer in factory.wafers {
+    invariant are_all_that_separate(
+      found,
+      factory.wafers[..index],
+      factory.log,
+      first.equipment,
+      second.equipment,
+    )
+
+    if consider(wafer, factory.log, first.equipment, second.equipment, rivals) is some(suggestion) {
+      found.push(suggestion)
+    }
+  }
+
+  best_first(found, first.equipment)
+}
+
+fn best_first(found: [Suggestion], first: Equipment) -> List<Suggestion> {
+  claim every each in result { found.has(each) }
+  claim every each in found { result.has(each) }
+
+  sorted = found.sorted_by(each => (each.rival_points, each.wafer[..]))
+  take_turns(sorted.filter(each => each.tests == first), sorted.filter(each => each.tests != first))
+}
+
+fn consider(
+  wafer: Wafer,
+  log: HandlingLog,
+  first: Equipment,
+  second: Equipment,
+  rivals: Map<Equipment, Int>,
+) -> Suggestion? {
+  claim match result {
+    some(suggestion) => is_sound(suggestion, wafer, log, first, second)
+    none => not separates(wafer, log, first, second) and not separates(wafer, log, second, first)
+  }
+
+  lot = try wafer.moves.last()?.lot
+  verdicts = wafer.verdicts(log)
+  tests = match (verdicts.get(first), verdicts.get(second)) {
+    (some(:uninspected), none) => first
+    (none, some(:uninspected)) => second
+    else => return none
+  }
+
+  Suggestion { wafer: wafer.name, lot, tests, rival_points: rival_points(verdicts, rivals) }
+}
+
+fn rival_points(verdicts: Map<Equipment, Verdict>, rivals: Map<Equipment, Int>) -> Int {
+  var total = 0
+  for equipment, verdict in verdicts {
+    if verdict == :uninspected and rivals.get(equipment) is some(points) { total += points }
+  }
+
+  total
+}
+
+fn take_turns(a: [Suggestion], b: [Suggestion]) -> List<Suggestion> {
+  claim every each: Suggestion { result.has(each) == (a.has(each) or b.has(each)) }
+
+  var merged = List<Suggestion>()
+  for turn in 0..max(a.size, b.size) {
+    invariant every each: Suggestion {
+      merged.has(each) == (a[..min(turn, a.size)].has(each) or b[..min(turn, b.size)].has(each))
+    }
+
+    if turn < a.size { merged.push(a[turn]) }
+    if turn < b.size { merged.push(b[turn]) }
+  }
+
+  merged
+}
+
+// ## For claims
+
+// The wafer is still in the factory, and has passed through `tested` but never `other`. It isn't
+// known to be scratched, and nobody has inspected it since.
+spec fn separates(wafer: Wafer, log: HandlingLog, tested: Equipment, other: Equipment) -> Bool {
+  opaque
+  wafer.moves.last()?.lot is not none
+    and wafer.passed_through(log, tested)
+    and not wafer.passed_through(log, other)
+    and wafer.verdict(log, tested) is some(:uninspected)
+}
+
+spec fn is_sound(
+  suggestion: Suggestion,
+  wafer: Wafer,
+  log: HandlingLog,
+  first: Equipment,
+  second: Equipment,
+) -> Bool {
+  suggestion.wafer == wafer.name
+    and wafer.moves.last()?.lot == suggestion.lot
+    and ((suggestion.tests == first and separates(wafer, log, first, second))
+      or (suggestion.tests == second and separates(wafer, log, second, first)))
+}
+
+spec fn are_all_that_separate(
+  suggestions: [Suggestion],
+  wafers: [Wafer],
+  log: HandlingLog,
+  first: Equipment,
+  second: Equipment,
+) -> Bool {
+  (every suggestion in suggestions {
+    any wafer in wafers { is_sound(suggestion, wafer, log, first, second) }
+  })
+    and every wafer in wafers {
+      if separates(wafer, log, first, second) or separates(wafer, log, second, first) {
+        any suggestion in suggestions { suggestion.wafer == wafer.name }
+      }
+    }
+}

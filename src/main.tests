@@ -22,6 +22,10 @@ test "an engineer can't change the records, and nor can a stranger" {
       expect engineer.post(path, `{}`).status() == 403
       expect anonymous().post(path, `{}`).status() == 401
     }
+
+    for path in ["/moves", "/handlings", "/inspections"] {
+      expect engineer.delete(path).status() == 403 and anonymous().delete(path).status() == 401
+    }
   })
 }
 

@@ -11,6 +11,7 @@ import ./reports { Batch, Receipt }
 
 pub fn add_routes(edit router: http.Router<Text>) {
   router.change("POST /handlings", record_handlings)
+  router.change("DELETE /handlings", withdraw_handling)
 }
 
 data NewHandling is Json { lot: Name, at: Moment, kind: Kind, name: Name }
@@ -42,4 +43,13 @@ fn known_lots(edit tx: Tx, lots: [Name]) -> Set<Text> {
     select wanted.name from (select distinct unnest({lots}::text[]) as name) wanted
     where exists (select 1 from {access.moves()} where move.lot = wanted.name)
     """))
+}
+
+data WhichHandling is http.Query { lot: Name, at: Moment, kind: Kind, name: Name }
+
+fn withdraw_handling(recorder: Recorder, edit tx: Tx, which: WhichHandling) {
+  tx.must_change("""
+    delete from {access.handlings_for(recorder)}
+    where lot = {which.lot} and at = {which.at} and kind = {which.kind} and name = {which.name}
+    """)
 }

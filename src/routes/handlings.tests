@@ -2,7 +2,9 @@ import keys { KeyChecks }
 import tasks
 import server/scenarios { Reply }
 import server/test_db
-import /src/scenes { arrive, handling_record, hour, outcome, with_server }
+import /src/scenes {
+  admin, arrive, handle, handling_record, hour, journey_of, outcome, with_server,
+}
 
 with scenarios
 with Keys, KeyChecks = scenes.test_keys()
@@ -42,5 +44,24 @@ test "senders of the same records at once add each of them once" {
     records = ["X", "Y", "Z"].map(name => handling_record(hour(2), "A", "station", name))
     added = tasks.map_index(3, i => post([records[i], records[(i + 1) % 3]]).int_at("added"))
     expect added.sum() == 3 and test_db.rows("select lot from handling").size == 3
+  })
+}
+
+test "a mistaken record can be withdrawn, and only that one goes" {
+  with_server(() => {
+    expect arrive(1, "A", "w1") == "204" and arrive(1, "B", "w2") == "204"
+    for (at, lot, kind, name) in [
+      (2, "A", "carrier", "X"),
+      (2, "A", "carrier", "Y"),
+      (2, "A", "station", "X"),
+      (3, "A", "carrier", "X"),
+      (2, "B", "carrier", "X"),
+    ] {
+      handle(at, lot, kind, name)
+    }
+
+    path = "/handlings?lot=A&at={hour(2)}&kind=carrier&name=X"
+    expect admin().delete(path).status() == 204 and admin().delete(path).status() == 404
+    expect journey_of("w1") == "Y X X" and journey_of("w2") == "X"
   })
 }

@@ -12,6 +12,7 @@ import ./reports { Batch, Receipt }
 
 pub fn add_routes(edit router: http.Router<Text>) {
   router.change("POST /inspections", record_inspections)
+  router.change("DELETE /inspections", withdraw_inspection)
 }
 
 data NewInspection is Json, Row { wafer: Name, at: Moment, result: Outcome }
@@ -36,4 +37,13 @@ fn known_wafers(edit tx: Tx, wafers: [Name]) -> Set<Text> {
   Set.of(
     tx.all<Text>("select wafer from {access.moves()} where wafer = any({wafers}) and step = 1")
   )
+}
+
+data WhichInspection is http.Query { wafer: Name, at: Moment, result: Outcome }
+
+fn withdraw_inspection(recorder: Recorder, edit tx: Tx, which: WhichInspection) {
+  tx.must_change("""
+    delete from {access.inspections_for(recorder)}
+    where wafer = {which.wafer} and at = {which.at} and result = {which.result}
+    """)
 }

@@ -1,7 +1,7 @@
 import keys { KeyChecks }
 import server/scenarios { Reply }
 import server/test_db
-import /src/scenes { arrive, hour, inspection_record, outcome, with_server }
+import /src/scenes { admin, arrive, handle, hour, inspect, inspection_record, outcome, with_server }
 
 with scenarios
 with Keys, KeyChecks = scenes.test_keys()
@@ -28,5 +28,22 @@ test "one bad inspection refuses its whole batch" {
     future = inspection_record("2072-02-28T04:00:00Z", "w1", "clean")
     expect outcome(post([good, future])) == "400 bad_time inspections[1].at"
     expect test_db.rows("select wafer from inspection").is_empty()
+  })
+}
+
+test "a false alarm can be withdrawn, and only that report goes" {
+  with_server(() => {
+    expect arrive(1, "A", "w1 w2") == "204"
+    handle(1, "A", "station", "X")
+    inspect(2, "scratched", "w1 w2")
+    inspect(2, "clean", "w1")
+    inspect(3, "scratched", "w2")
+    for wafer in ["w1", "w2"] {
+      path = "/inspections?wafer={wafer}&at={hour(2)}&result=scratched"
+      expect admin().delete(path).status() == 204 and admin().delete(path).status() == 404
+    }
+
+    reply = admin().get("/suspects")
+    expect reply.int_at("wafers.clean") == 1 and reply.int_at("wafers.damaged") == 1
   })
 }

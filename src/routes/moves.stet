@@ -14,6 +14,7 @@ pub fn add_routes(edit router: http.Router<Text>) {
   router.change("POST /arrivals", record_arrival)
   router.change("POST /moves", record_move)
   router.change("POST /departures", record_departure)
+  router.change("DELETE /moves", withdraw_move)
 }
 
 type Wafers = List<Name>
@@ -41,6 +42,23 @@ fn record_move(recorder: Recorder, edit tx: Tx, transfer: Transfer) {
 fn record_departure(recorder: Recorder, edit tx: Tx, departure: WafersInLot) {
   move = Move { at: departure.at, lot: none }
   move_wafers(recorder, edit tx, departure.wafers, departure.lot, move)
+}
+
+// `to` is the lot that the wafer joined, and is left out for a departure. Two moves in a row never
+// have the same one, so a request that's sent twice doesn't withdraw the move before as well.
+data WhichMove is http.Query { wafer: Name, at: Moment, to: Name? = none }
+
+// Only the latest can go, since each move was checked against the one before it.
+fn withdraw_move(recorder: Recorder, edit tx: Tx, which: WhichMove) {
+  latest = latest_moves(edit tx, [which.wafer])
+  saved = error.found(latest.get(which.wafer))
+  if saved.move != (Move { at: which.at, lot: which.to }) {
+    fail error.conflict("that isn't the wafer's latest move", code: "not_latest")
+  }
+
+  tx.must_change(
+    "delete from {access.moves_for(recorder)} where wafer = {saved.wafer} and step = {saved.step}"
+  )
 }
 
 // A wafer's moves are numbered from 1.

@@ -2,7 +2,9 @@ import keys { KeyChecks }
 import tasks
 import server/scenarios
 import server/test_db
-import /src/scenes { admin, arrive, depart, hour, lot_report, move, outcome, with_server }
+import /src/scenes {
+  admin, arrive, depart, handle, hour, journey_of, lot_report, move, outcome, with_server,
+}
 
 with scenarios
 with Keys, KeyChecks = scenes.test_keys()
@@ -82,5 +84,36 @@ test "the database itself refuses a move that's out of order" {
       expect db.execute("insert into move values ('w1', 2, '2027-01-01', 'B')") fails _
       expect db.execute("insert into move values ('w1', 2, now(), 'B')") == 1
     }
+  })
+}
+
+fn withdraw(at: Int, to: Str) -> Text {
+  outcome(admin().delete("/moves?wafer=w1&at={hour(at)}&to={to}"))
+}
+
+test "a wafer's moves can be withdrawn, latest first" {
+  with_server(() => {
+    expect arrive(1, "A", "w1 w2") == "204" and move(5, "A", "B", "w1 w2") == "204"
+    expect depart(5, "B", "w1") == "204"
+    handle(4, "A", "carrier", "X")
+    expect withdraw(5, "B") == "409 not_latest -"
+    expect withdraw(5, "") == "204" and withdraw(5, "") == "409 not_latest -"
+    expect withdraw(5, "B") == "204"
+
+    // The split was really at 3.
+    expect move(3, "A", "B", "w1") == "204"
+    expect journey_of("w1") == "" and journey_of("w2") == "X"
+    expect withdraw(3, "B") == "204" and withdraw(1, "A") == "204"
+    expect withdraw(1, "A") == "404 - -"
+  })
+}
+
+test "a move is never withdrawn from under the next one" {
+  with_server(() => {
+    expect arrive(1, "A", "w1") == "204" and move(2, "A", "B", "w1") == "204"
+    outcomes =
+      tasks.map_index(2, i => if i == 0 { withdraw(2, "B") } else { move(3, "B", "C", "w1") })
+    expect outcomes == ["204", "409 not_in_that_lot wafers[0]"]
+      or outcomes == ["409 not_latest -", "204"]
   })
 }

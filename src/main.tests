@@ -1,4 +1,7 @@
+import json
+import random
 import server/scenarios { anonymous }
+import ./model { ModelWafer }
 import ./scenes { add_account, admin, hour, lot_report, with_server }
 
 with scenarios
@@ -36,5 +39,82 @@ test "an engineer can read the records, and a stranger can't" {
     for path in ["/journey?wafer=w1", "/suspects"] {
       expect engineer.get(path).status() == 200 and anonymous().get(path).status() == 401
     }
+  })
+}
+
+const lots: [Str] = ["A", "B", "C", "D"]
+const stations: [Str] = ["P", "Q", "R", "S", "T", "U"]
+
+// Moves the wafer to this lot, or out of the factory if it's there already.
+fn relocate(edit wafer: ModelWafer, at: Int, lot: Str) {
+  from = wafer.lot else {
+    expect scenes.arrive(at, lot, wafer.name) == "204"
+    wafer.lot = lot
+    return
+  }
+
+  if from == lot {
+    expect scenes.depart(at, lot, wafer.name) == "204"
+    wafer.lot = none
+  } else {
+    expect scenes.move(at, from, lot, wafer.name) == "204"
+    wafer.lot = lot
+  }
+}
+
+// Plays a random day on both the server and the model. Each hour has moves, handling and an
+// inspection, all at the same moment. The records only reach the server at the end, shuffled.
+fn play_a_day(edit rng: random.Rng) -> List<ModelWafer> {
+  var wafers = List.filled_by(16, i => ModelWafer { name: "w{i}" })
+  for index, edit wafer in wafers { relocate(edit wafer, 0, lots[index % lots.size]) }
+
+  var handlings = List<Text>(), inspections = List<Text>()
+  for at in 0..12 {
+    for _ in 0..2 {
+      relocate(edit wafers[rng.below(wafers.size)], at, lots[rng.below(lots.size)])
+    }
+
+    (lot, station) = (lots[rng.below(lots.size)], stations[rng.below(stations.size)])
+    handlings.push(scenes.handling_record(hour(at), lot, "station", station))
+    for edit wafer in wafers {
+      if wafer.lot is some(own) and own == lot { wafer.handle(station) }
+    }
+
+    edit looked_at = wafers[rng.below(wafers.size)]
+    is_scratched = rng.below(5) < 2
+    result = if is_scratched { "scratched" } else { "clean" }
+    inspections.push(scenes.inspection_record(hour(at), looked_at.name, result))
+    looked_at.inspect(is_scratched)
+  }
+
+  rng.shuffle(edit handlings)
+  rng.shuffle(edit inspections)
+  expect scenes.post_batch("inspections", inspections).status() == 200
+  expect scenes.post_batch("handlings", handlings).status() == 200
+  wafers
+}
+
+test "the server agrees with a model that marks each wafer as it goes" {
+  set_time_limit(120s)
+  with_server(() => {
+    var rng = random.new(each(0..30))
+    wafers = play_a_day(edit rng)
+    answer = json.parse(admin().get("/suspects").body)
+
+    ranked = model.suspects(wafers, stations)
+    expect answer.at("suspects").items().map(each => each.at("name").text())
+      == ranked.map(each => each.name)
+    for index, wanted in ranked {
+      shown = answer.at("suspects").item(index)
+      names = ["touched", "damaged", "clean", "uninspected", "implicated"]
+      expect names.map(name => shown.at("wafers").at(name).int()) == wanted.counts
+      expect (shown.at("score").float() - wanted.score).abs() < 1e-12
+    }
+
+    suggested = answer.at("inspect_next").items().map(each => {
+      "{each.at("wafer").text()} in {each.at("lot").text()} tests {each.at("tests").at("name").text()}"
+    })
+
+    expect suggested == model.to_inspect(wafers, ranked)
   })
 }

@@ -71,6 +71,7 @@ pub fn Records.to_factory(self) -> Factory {
 
   wafers = @moves.chunks_by(row => row.wafer[..]).map(rows => Wafer {
     name: rows[0].wafer,
+    // allow(slow-guard): The database keeps this order, and one more pass is cheap.
     moves: rows.map(row => row.move),
     inspections: inspections.get(rows[0].wafer) else [],
   })

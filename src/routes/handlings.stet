@@ -10,7 +10,7 @@ import /src/core/names { Name }
 import ./reports { Batch, Receipt }
 
 pub fn add_routes(edit router: http.Router<Text>) {
-  router.change("POST /handlings", record_handlings)
+  router.with(reports.batch_options(), group => group.change("POST /handlings", record_handlings))
   router.change("DELETE /handlings", withdraw_handling)
 }
 

@@ -11,7 +11,10 @@ import /src/core/names { Name }
 import ./reports { Batch, Receipt }
 
 pub fn add_routes(edit router: http.Router<Text>) {
-  router.change("POST /inspections", record_inspections)
+  router.with(
+    reports.batch_options(),
+    group => group.change("POST /inspections", record_inspections),
+  )
   router.change("DELETE /inspections", withdraw_inspection)
 }
 

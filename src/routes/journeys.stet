@@ -7,10 +7,15 @@ import server/verbs { Verbs }
 import /src/access
 import /src/core/findings { Inspection }
 import /src/core/handling { Handling, HandlingLog, Kind }
-import /src/core/lineage { Move, Stay }
+import /src/core/lineage { Move, Moves, Stay }
 import /src/core/names { Name }
 
-pub fn add_routes(edit router: http.Router<Text>) { router.query("GET /journey", show_journey) }
+pub fn add_routes(edit router: http.Router<Text>) {
+  router.with(
+    http.Options { cpu: 5s, memory: 1 << 30 },
+    group => group.query("GET /journey", show_journey),
+  )
+}
 
 // A name goes in the query, where it can have slashes and dots.
 data OfWafer is http.Query { wafer: Name }
@@ -26,7 +31,9 @@ data Journey is Json {
 
 fn show_journey(_: SignedIn<Text>, edit tx: Tx, query: OfWafer) -> Journey {
   wafer = query.wafer
-  moves = tx.all<Move>("select * from {access.moves()} where wafer = {wafer} order by step")
+
+  // allow(slow-guard): The database keeps this order, and one more pass over a few moves is cheap.
+  moves: Moves = tx.all<Move>("select * from {access.moves()} where wafer = {wafer} order by step")
   arrival = error.found(moves.first())
   lots = moves.filter_map(move => move.lot)
   log = HandlingLog.of(tx.all<Handling>("""

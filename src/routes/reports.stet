@@ -1,8 +1,12 @@
 // What the routes that take reports from the factory have in common.
 import error
 import json { Json }
+import server/http
 
 pub type Batch<T> = List<T> where it.size <= 10_000, "can have at most 10000 records"
+
+// Room for a full batch, even if every name is as long as it can be.
+pub fn batch_options() -> http.Options { http.Options { max_body: 32 << 20, cpu: 2s } }
 
 // A record has no id apart from what it says, so one that's already saved is just counted.
 pub data Receipt is Json { added: Int, repeated: Int }

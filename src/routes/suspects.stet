@@ -1,6 +1,8 @@
 // The route that ranks the suspects, and says which wafers to inspect next.
 import error
 import json { Json }
+import semaphore
+import tasks
 import server/db
 import server/http { SignedIn }
 import server/verbs { Verbs }
@@ -12,6 +14,11 @@ import /src/records { Period }
 
 // An analysis works in memory, so this bounds the rows that it reads from each table.
 const most_rows = 1_000_000
+
+// Analyses take turns, so that a burst of large ones leaves memory and connections for reports.
+pub locked port Analyses = semaphore.Semaphore
+
+pub const analyses_at_once = 2
 
 pub fn add_routes(edit router: http.Router<Text>) {
   router.with(http.Options { time_limit: 120s, cpu: 5s, memory: 1 << 30 }, group => {
@@ -41,8 +48,12 @@ fn show_suspects(_: SignedIn<Text>, request: http.Request, question: Question) -
   }
 
   period = Period { from: question.from, to: question.to }
-  loaded = db.snapshot(tx => records.load(edit tx, period, most_rows))
-  request.compute(() => answer(loaded.to_factory(), question))
+  semaphore.with_permit(Analyses, 60s, () => {
+    loaded = db.snapshot(tx => records.load(edit tx, period, most_rows))
+    request.compute(() => answer(loaded.to_factory(), question))
+  }) catch tasks.CancelReason(_) {
+    fail error.unavailable("other analyses are still running")
+  }
 }
 
 fn answer(factory: Factory, question: Question) -> Answer {

@@ -96,3 +96,17 @@ test "a suggested wafer is named with its present lot, until it's inspected or l
     expect admin().get("/suspects").json_at("inspect_next") == "[]"
   })
 }
+
+test "engineers who ask while a report comes in see all of it or none" {
+  with_server(() => {
+    scratch_in_a_mixed_lot()
+    before = suspects("")
+    answers = tasks.map_index(6, i => {
+      if i == 3 { inspect(7, "scratched", "a3 b3") }
+      suspects("")
+    })
+
+    after = suspects("")
+    expect after != before and answers.all(each => each == before or each == after)
+  })
+}

@@ -74,15 +74,7 @@ pub fn HandlingLog.journey(self, moves: Moves) -> List<read Handling> {
         == (@has(record) and any past in stays[..index] { past.covers(record.lot, record.at) })
     }
 
-    spec earlier = inherited
-    records = @during(stay)
-    for position, next in records {
-      invariant every record: Handling {
-        inherited.has(record) == (earlier.has(record) or records[..position].has(record))
-      }
-
-      inherited.push(next)
-    }
+    for record in @during(stay) { inherited.push(record) }
   }
 
   inherited

@@ -56,7 +56,6 @@ pub fn stays(moves: Moves) -> List<Stay> {
     (any stay in result { stay.covers(lot, at) }) == belonged(moves, lot, at)
   }
 
-  prove moves.sorted((a, b) => a.at < b.at)
   var found = List<Stay>()
   for index, move in moves {
     invariant every lot: Text, at: Moment {

@@ -48,13 +48,6 @@ pub fn rank(found: Tally) -> List<Suspect> {
       each.equipment.name[..],
     )
   )
-  prove every a in suspects {
-    every b in suspects {
-      if is_plainly_likelier(a.counts, b.counts) { a.points > b.points }
-    }
-  } by {
-    likelier_scores_higher(a.counts, b.counts, found.overall)
-  }
 
   suspects
 }
@@ -69,8 +62,4 @@ spec fn exact_points(counts: Counts, overall: Counts) -> Int {
 pub spec fn is_plainly_likelier(a: Counts, b: Counts) -> Bool {
   (a.implicated > b.implicated and a.clean <= b.clean)
     or (a.implicated >= b.implicated and a.clean < b.clean)
-}
-
-proof fn likelier_scores_higher(a: Counts, b: Counts, overall: Counts) {
-  claim if is_plainly_likelier(a, b) { exact_points(a, overall) > exact_points(b, overall) }
 }

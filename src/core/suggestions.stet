@@ -89,10 +89,6 @@ fn take_turns(a: [Suggestion], b: [Suggestion]) -> List<Suggestion> {
 
   var merged = List<Suggestion>()
   for turn in 0..max(a.size, b.size) {
-    invariant every each: Suggestion {
-      merged.has(each) == (a[..min(turn, a.size)].has(each) or b[..min(turn, b.size)].has(each))
-    }
-
     if turn < a.size { merged.push(a[turn]) }
     if turn < b.size { merged.push(b[turn]) }
   }

@@ -1,5 +1,5 @@
 // Ranks equipment by its share of the damaged wafers less its share of the clean ones, which is
-// Youden's J. So a station that every wafer visits scores 0, however much damage it saw.
+// Youden's J. So a station that has all of both scores 0, however much damage it saw.
 import ./handling { Equipment }
 import ./tally { Counts, Tally }
 

@@ -111,10 +111,6 @@ test "the server agrees with a model that marks each wafer as it goes" {
       expect (shown.at("score").float() - wanted.score).abs() < 1e-12
     }
 
-    suggested = answer.at("inspect_next").items().map(each => {
-      "{each.at("wafer").text()} in {each.at("lot").text()} tests {each.at("tests").at("name").text()}"
-    })
-
-    expect suggested == model.to_inspect(wafers, ranked)
+    expect scenes.suggested(answer) == model.to_inspect(wafers, ranked)
   })
 }

@@ -83,3 +83,10 @@ pub fn journey_of(wafer: Str) -> Text {
   journey = json.parse(admin().get("/journey?wafer={wafer}").body)
   journey.at("handlings").items().map(step => step.at("name").text()).join(" ")
 }
+
+// The suggestions in an answer from /suspects, each as "wafer in lot tests suspect".
+pub fn suggested(answer: json.Doc) -> List<Text> {
+  answer.at("inspect_next").items().map(each => {
+    "{each.at("wafer").text()} in {each.at("lot").text()} tests {each.at("tests").at("name").text()}"
+  })
+}

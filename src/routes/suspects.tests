@@ -110,3 +110,91 @@ test "engineers who ask while a report comes in see all of it or none" {
     expect after != before and answers.all(each => each == before or each == after)
   })
 }
+
+// ## One morning's suspects, when wafers also meet them at other times
+
+fn june(time: Str) -> Text { "2026-06-01T{time}:00Z" }
+
+fn handled(time: Str, lot: Str, kind: Str, name: Str) {
+  record = scenes.handling_record(june(time), lot, kind, name)
+  expect scenes.post_batch("handlings", [record]).status() == 200
+}
+
+fn found(time: Str, wafer: Str, result: Str) {
+  record = scenes.inspection_record(june(time), wafer, result)
+  expect scenes.post_batch("inspections", [record]).status() == 200
+}
+
+fn withdraw_polishing(time: Str, lot: Str) {
+  path = "/handlings?lot={lot}&at={june(time)}&kind=station&name=CMP-2"
+  expect admin().delete(path).status() == 204
+}
+
+// Each suspect is shown with its score, and its touched, damaged, clean and uninspected counts.
+fn scored(query: Str) -> List<Text> {
+  json.parse(admin().get("/suspects?{query}").body).at("suspects").items().map(suspect => {
+    names = ["touched", "damaged", "clean", "uninspected"]
+    counts = names.map(name => "{suspect.at("wafers").at(name).int()}")
+    "{suspect.at("name").text()} {suspect.at("score").float()} {counts.join("/")}"
+  })
+}
+
+fn to_inspect_in(query: Str) -> List<Text> {
+  scenes.suggested(json.parse(admin().get("/suspects?{query}").body))
+}
+
+test "a period's suggestions leave out a wafer that met the other suspect at any time" {
+  with_server(() => {
+    morning = "from={june("08:00")}&to={june("12:00")}"
+    for index, lot in ["A", "B", "C", "D", "E"] {
+      arrival = scenes.lot_report(june("06:00"), lot, "p{index + 1}")
+      expect admin().post("/arrivals", arrival).status() == 204
+    }
+
+    // p2 meets the other suspect after the period.
+    for lot in ["A", "B", "C"] { handled("09:00", lot, "carrier", "FOUP-7") }
+    handled("09:10", "A", "station", "CMP-2")
+    handled("13:00", "B", "station", "CMP-2")
+    found("10:00", "p1", "scratched")
+    expect scored(morning) == ["FOUP-7 1 3/1/0/2", "CMP-2 1 1/1/0/0"]
+    expect to_inspect_in(morning) == ["p3 in C tests FOUP-7"]
+    expect to_inspect_in("{morning}&limit=1") == ["p3 in C tests FOUP-7"]
+
+    // p4 meets it before the period, and is found clean in between.
+    handled("07:00", "D", "carrier", "FOUP-7")
+    found("07:30", "p4", "clean")
+    handled("09:30", "D", "station", "CMP-2")
+    expect scored(morning) == ["FOUP-7 1 3/1/0/2", "CMP-2 1 2/1/0/1"]
+    expect to_inspect_in(morning) == ["p3 in C tests FOUP-7"]
+
+    // p3 meets it just as the period ends.
+    handled("12:00", "C", "station", "CMP-2")
+    expect scored(morning) == ["FOUP-7 1 3/1/0/2", "CMP-2 1 2/1/0/1"]
+    expect to_inspect_in(morning).is_empty()
+    withdraw_polishing("12:00", "C")
+    expect to_inspect_in(morning) == ["p3 in C tests FOUP-7"]
+
+    // It handles the lot that p3 has left, and then the one that p3 has joined.
+    split = `{"at":"2026-06-01T14:00:00Z","from":"C","to":"F","wafers":["p3"]}`
+    expect admin().post("/moves", split).status() == 204
+    for time in ["14:00", "15:00"] { handled(time, "C", "station", "CMP-2") }
+    expect to_inspect_in(morning) == ["p3 in F tests FOUP-7"]
+    handled("16:00", "F", "station", "CMP-2")
+    expect to_inspect_in(morning).is_empty()
+    withdraw_polishing("16:00", "F")
+
+    // Neither its namesake nor the suspect that p3 tests rules p3 out.
+    handled("16:00", "F", "carrier", "CMP-2")
+    handled("17:00", "F", "carrier", "FOUP-7")
+    expect to_inspect_in(morning) == ["p3 in F tests FOUP-7"]
+
+    // The wafers that remain take turns.
+    handled("11:00", "E", "station", "CMP-2")
+    for query in [morning, "from={june("08:00")}"] {
+      expect to_inspect_in(query) == ["p3 in F tests FOUP-7", "p5 in E tests CMP-2"]
+    }
+
+    expect scored("") == ["CMP-2 1 4/1/0/3", "FOUP-7 0 4/1/1/2"]
+    expect to_inspect_in("") == ["p5 in E tests CMP-2", "p3 in F tests FOUP-7"]
+  })
+}

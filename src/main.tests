@@ -62,9 +62,19 @@ fn relocate(edit wafer: ModelWafer, at: Int, lot: Str) {
   }
 }
 
+// A period of the day. An end that's none is open.
+data Hours { from: Int? = none, to: Int? = none }
+
+fn Hours.has(self, at: Int) -> Bool { (@from else at) <= at < (@to else at + 1) }
+
+fn Hours.ask(self) -> json.Doc {
+  (from, to) = (@from.map(at => hour(at)) else "", @to.map(at => hour(at)) else "")
+  json.parse(admin().get("/suspects?from={from}&to={to}").body)
+}
+
 // Plays a random day on both the server and the model. Each hour has moves, handling and an
 // inspection, all at the same moment. The records only reach the server at the end, shuffled.
-fn play_a_day(edit rng: random.Rng) -> List<ModelWafer> {
+fn play_a_day(edit rng: random.Rng, period: Hours) -> List<ModelWafer> {
   var wafers = List.filled_by(16, i => ModelWafer { name: "w{i}" })
   for index, edit wafer in wafers { relocate(edit wafer, 0, lots[index % lots.size]) }
 
@@ -77,7 +87,7 @@ fn play_a_day(edit rng: random.Rng) -> List<ModelWafer> {
     (lot, station) = (lots[rng.below(lots.size)], stations[rng.below(stations.size)])
     handlings.push(scenes.handling_record(hour(at), lot, "station", station))
     for edit wafer in wafers {
-      if wafer.lot is some(own) and own == lot { wafer.handle(station) }
+      if wafer.lot is some(own) and own == lot { wafer.handle(station, period.has(at)) }
     }
 
     edit looked_at = wafers[rng.below(wafers.size)]
@@ -98,8 +108,9 @@ test "the server agrees with a model that marks each wafer as it goes" {
   set_time_limit(120s)
   with_server(() => {
     var rng = random.new(each(0..30))
-    wafers = play_a_day(edit rng)
-    answer = json.parse(admin().get("/suspects").body)
+    period = each(Hours {}, Hours { from: 4 }, Hours { to: 7 }, Hours { from: 3, to: 9 })
+    wafers = play_a_day(edit rng, period)
+    answer = period.ask()
 
     ranked = model.suspects(wafers, stations)
     expect answer.at("suspects").items().map(each => each.at("name").text())
@@ -112,5 +123,25 @@ test "the server agrees with a model that marks each wafer as it goes" {
     }
 
     expect scenes.suggested(answer) == model.to_inspect(wafers, ranked)
+  })
+}
+
+test "in any period, a suggested wafer's journey has the suspect that it tests and not the other" {
+  set_time_limit(120s)
+  with_server(() => {
+    var rng = random.new(each(30..40))
+    wafers = play_a_day(edit rng, Hours {})
+    journeys = Map.of(wafers, wafer => (wafer.name, scenes.journey_of(wafer.name)))
+    for from in 0..11 {
+      for to in from + 2..=12 {
+        answer = Hours { from, to }.ask()
+        suspects = answer.at("suspects").items().map(suspect => suspect.at("name").text())
+        for suggestion in answer.at("inspect_next").items() {
+          journey = journeys[suggestion.at("wafer").text()]
+          expect suspects[..2].filter(name => journey.words().has(name))
+            == [suggestion.at("tests").at("name").text()]
+        }
+      }
+    }
   })
 }

@@ -1,9 +1,11 @@
 // A plain model of the factory. It runs forward and marks each wafer as things happen to it, where
 // the server works backward from records. It calls nothing in core/.
 
+// `ever_met` has its whole journey, and the other sets only what it met in the period.
 pub data ModelWafer {
   name: Text,
   lot: Text? = none,
+  ever_met: Set<Text> = Set(),
   touched_by: Set<Text> = Set(),
   since_last_look: Set<Text> = Set(),
   cleared: Set<Text> = Set(),
@@ -11,7 +13,9 @@ pub data ModelWafer {
   is_scratched: Bool = false,
 }
 
-pub fn ModelWafer.handle(edit self, station: Str) {
+pub fn ModelWafer.handle(edit self, station: Str, is_in_period: Bool) {
+  @ever_met.add(station)
+  if not is_in_period { return }
   @touched_by.add(station)
   @since_last_look.add(station)
 }
@@ -64,7 +68,7 @@ pub fn to_inspect(wafers: [ModelWafer], ranked: [ModelSuspect]) -> List<Text> {
   for side in 0..2 {
     (tested, other) = (ranked[side].name, ranked[1 - side].name)
     useful = wafers.filter(wafer => {
-      wafer.lot is not none and wafer.is_uninspected_for(tested) and not wafer.touched_by.has(other)
+      wafer.lot is not none and wafer.is_uninspected_for(tested) and not wafer.ever_met.has(other)
     })
 
     for turn, wafer in useful.sorted_by(each => (doubt(each, ranked[2..]), each.name[..])) {

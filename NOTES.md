@@ -1,30 +1,28 @@
 # Notes
 
 ## Open questions
-- **Is a wafer "clean" for a suspect that it only met after its inspection?** SPEC.md doesn't say.
-  That inspection says nothing of the suspect, so here the wafer is uninspected for it, and may be
-  suggested for another look.
-- **Is a wafer "damaged" for a suspect that can't have scratched it,** because it was already
-  scratched, or was still found clean afterward? The three counts have to add up, so it is. But it
-  isn't `implicated`, and only those wafers raise a suspect's score.
-- **Does handling take time?** Here it happens at one instant. If wafers join a lot while it sits in
-  a carrier, the factory has to record that carrier again.
-- **What does "touched" mean when an engineer asks about one period?** Only that period's handling
-  counts, for the counts and the suggestions alike. So a suggested wafer may have met the other
-  suspect outside it. With no period, everything counts.
+None.
 
 ## Rules that must always hold
 1. A wafer inherits the handling that happened to a lot while it belonged to that lot, and no other.
 2. A wafer is never in two lots at once.
 3. Each suspect's damaged, clean and uninspected counts add up to the distinct wafers it touched.
-4. A wafer suggested for inspection passed through exactly one of the top two suspects, and nobody
-   has inspected it since.
+4. With any period or none, a suggested wafer's whole journey shows the suspect that it tests, and
+   never the other of the top two. Nobody has inspected it since that suspect had it in the period.
 5. Nothing is blamed for a scratch that was found before it touched the wafer, or cleared by an
    inspection that came before it touched the wafer.
 6. A suspect never ranks below one that explains no more of the damage and passed more clean wafers.
 7. A report is saved whole or not at all, and sending it again doesn't count it twice.
+8. Handling outside a period changes none of that period's counts, scores or ranks, and no amount of
+   it gets the period refused.
 
 ## Other rules
+- A wafer that was only inspected before it met a suspect is uninspected for that suspect, and may be
+  suggested for another look.
+- A scratched wafer is damaged for all that touched it, but implicates only what could have scratched
+  it.
+- Handling happens at one instant. If wafers join a lot while it sits in a carrier, the factory has
+  to record that carrier again.
 - Handling at the very moment of a move belongs to the lot that the wafer joins.
 - Handling at the very moment of an inspection counts as before it.
 - A scratch stands until its report is withdrawn. A clean result at the same time or later is taken
@@ -32,6 +30,9 @@
 - One clean result after a suspect had the wafer makes it clean for that suspect, even if the suspect
   handles it again later.
 - Inspections count whenever they happened, even outside the period that's asked about.
+- Only a period's own handling decides which wafers can test a suspect, and how much a third suspect
+  weighs. But meeting the other of the top two at any time rules a wafer out, even if it was found
+  clean in between.
 - Suspects with equal scores are ordered by most implicated wafers, then carriers first, then name.
 - A third suspect weighs against a suggestion by its score, if that's above 0 and the wafer is
   uninspected for it too. Equal suggestions are ordered by name. There are none unless there are two

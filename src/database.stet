@@ -70,5 +70,9 @@ pub Migrations is db.Schema {
           primary key (wafer, at, result))
         """,
     ),
+    db.step(
+      "index_handling_by_equipment",
+      "create index concurrently if not exists handling_by_equipment on handling (kind, name, lot, at)",
+    ),
   ]
 }

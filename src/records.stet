@@ -5,12 +5,14 @@ import server/db { Tx }
 import ./access
 import ./core/evidence { Wafer }
 import ./core/findings { Inspection }
-import ./core/handling { Handling, HandlingLog }
+import ./core/handling { Equipment, Handling, HandlingLog }
 import ./core/lineage { Move }
 import ./core/tally { Factory }
 
 // It includes `from`, and not `to`. An end that's none is open.
 pub data Period { from: Moment?, to: Moment? }
+
+pub fn Period.is_all_time(self) -> Bool { @from is none and @to is none }
 
 data MoveRow is Row { wafer: Text, move: Move }
 data InspectionRow is Row { wafer: Text, inspection: Inspection }
@@ -77,4 +79,31 @@ pub fn Records.to_factory(self) -> Factory {
   })
 
   Factory { wafers, log: HandlingLog.of(@handlings) }
+}
+
+// Returns those of the wafers that have this equipment anywhere in their journeys.
+//
+// There's no limit to how much handling that spans, so it reads just one record for each stay: the
+// next in handling_by_equipment's order, which is the equipment's first for that lot since the
+// wafer joined, if it has any. Given a plain `exists`, Postgres may choose to scan instead.
+pub fn that_ever_met(edit tx: Tx, equipment: Equipment, wafers: [Str]) -> List<Text> {
+  var found = List<Text>()
+  for batch in wafers.chunks(1000) {
+    found.append(tx.all<Text>("""
+      select distinct stay.wafer
+      from (
+        select wafer, lot, at as since, lead(at) over (partition by wafer order by step) as until
+        from {access.moves()} where wafer = any({batch})) stay
+      cross join lateral (
+        select * from {access.handlings()}
+        where (handling.kind, handling.name, handling.lot, handling.at)
+          >= ({equipment.kind}, {equipment.name}, stay.lot, stay.since)
+        order by handling.kind, handling.name, handling.lot, handling.at limit 1) next
+      where stay.lot is not null
+        and (next.kind, next.name, next.lot) = ({equipment.kind}, {equipment.name}, stay.lot)
+        and (stay.until is null or next.at < stay.until)
+      """))
+  }
+
+  found
 }

@@ -116,6 +116,16 @@ def check_answer(answer, met, seen):
     assert set(suggested) <= useful
 
 
+def check_period(steps, met):
+    path = f"/suspects?from={at(steps.start)}&to={at(steps.stop)}&limit=10000"
+    answer = timed(f"a period of {len(steps)} steps", lambda: call("GET", path))
+    first, second = (suspect["name"] for suspect in answer["suspects"][:2])
+    assert first == BAD_CARRIER, first
+    assert answer["inspect_next"]
+    for each in answer["inspect_next"]:
+        assert met[each["wafer"]] & {first, second} == {each["tests"]["name"]}, each
+
+
 def send_the_longest_reports():
     def name(n):
         return "\U0001d54e" * 95 + f"{n:05}"
@@ -152,9 +162,8 @@ def main():
 
         timed("the longest reports", send_the_longest_reports)
         assert call("GET", "/suspects", status=422)["code"] == "period_too_long"
-        period = f"from={at(BAD_STEPS.start)}&to={at(BAD_STEPS.stop)}"
-        narrowed = timed("one period", lambda: call("GET", f"/suspects?{period}"))
-        assert narrowed["suspects"][0]["name"] == BAD_CARRIER
+        check_period(BAD_STEPS, met)
+        check_period(range(150, 300), met)  # It has thousands of wafers to look up.
     finally:
         server.terminate()
         server.wait()

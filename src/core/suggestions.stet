@@ -8,22 +8,21 @@ import ./tally { Factory }
 // `rival_points` says how readily a scratch on it could be put down to some third suspect instead.
 pub data Suggestion { wafer: Text, lot: Text, tests: Equipment, rival_points: Int }
 
-// Returns every wafer that's worth a look, the best first. The two suspects take turns, so that an
-// inspector who only gets through the first few has tested both.
-pub fn suggest(factory: Factory, ranked: [Suspect]) -> List<Suggestion> {
-  claim if ranked.size < 2 {
-    result.is_empty()
-  } else {
-    are_all_that_separate(
-      result,
-      factory.wafers,
-      factory.log,
-      ranked[0].equipment,
-      ranked[1].equipment,
-    )
+// The wafers that could tell the top two apart, going by the handling that was ranked. If that was
+// one period's, some of them may have met the other suspect outside it.
+pub data Shortlist { first: Equipment, second: Equipment, candidates: List<Suggestion> }
+
+pub fn Shortlist.of(factory: Factory, ranked: [Suspect]) -> Shortlist? {
+  claim (result is none) == (ranked.size < 2)
+  claim if result is some(list) {
+    list.first == ranked[0].equipment
+      and list.second == ranked[1].equipment
+      and are_all_that_separate(
+        list.candidates, factory.wafers, factory.log, list.first, list.second,
+      )
   }
 
-  [first, second, ..] = ranked else return []
+  [first, second, ..] = ranked else return none
   rivals = Map.of(ranked[2..], suspect => (suspect.equipment, max(suspect.points, 0)))
 
   var found = List<Suggestion>()
@@ -41,15 +40,19 @@ pub fn suggest(factory: Factory, ranked: [Suspect]) -> List<Suggestion> {
     }
   }
 
-  best_first(found, first.equipment)
+  Shortlist { first: first.equipment, second: second.equipment, candidates: found }
 }
 
-fn best_first(found: [Suggestion], first: Equipment) -> List<Suggestion> {
-  claim every each in result { found.has(each) }
-  claim every each in found { result.has(each) }
+// Returns every candidate but those whose whole journeys have both suspects, the best first. The
+// two suspects take turns, so that an inspector who only gets through the first few has tested
+// both.
+pub fn Shortlist.suggest(self, met_both: Set<Text>) -> List<Suggestion> {
+  claim every each in result { @candidates.has(each) and not met_both.has(each.wafer) }
+  claim every each in @candidates { met_both.has(each.wafer) or result.has(each) }
 
-  sorted = found.sorted_by(each => (each.rival_points, each.wafer[..]))
-  take_turns(sorted.filter(each => each.tests == first), sorted.filter(each => each.tests != first))
+  var kept = @candidates.filter(each => not met_both.has(each.wafer))
+  kept.sort_by(each => (each.rival_points, each.wafer[..]))
+  take_turns(kept.filter(each => each.tests == @first), kept.filter(each => each.tests != @first))
 }
 
 fn consider(

@@ -3,12 +3,12 @@ import error
 import json { Json }
 import semaphore
 import tasks
-import server/db
+import server/db { Tx }
 import server/http { SignedIn }
 import server/verbs { Verbs }
 import /src/core/handling { Equipment, Kind }
 import /src/core/ranking { Suspect }
-import /src/core/suggestions { Suggestion }
+import /src/core/suggestions { Shortlist, Suggestion }
 import /src/core/tally { Counts, Factory }
 import /src/records { Period }
 
@@ -49,22 +49,53 @@ fn show_suspects(_: SignedIn<Text>, request: http.Request, question: Question) -
 
   period = Period { from: question.from, to: question.to }
   semaphore.with_permit(Analyses, 60s, () => {
-    loaded = db.snapshot(tx => records.load(edit tx, period, most_rows))
-    request.compute(() => answer(loaded.to_factory(), question))
+    // Which journeys to look up depends on the ranking, so the snapshot stays open while that's
+    // worked out. An ordinary one only allows 3 s between reads.
+    var met_both = Set<Text>()
+    analysis = db.long_snapshot(edit met_both, (tx, found) => {
+      loaded = records.load(edit tx, period, most_rows)
+      analyzed = request.compute(() => analyze(loaded.to_factory()))
+      if not period.is_all_time() and analyzed.shortlist is some(shortlist) {
+        found = that_met_both(edit tx, shortlist)
+      }
+
+      analyzed
+    })
+
+    request.compute(() => answer(analysis, met_both, question.limit))
   }) catch tasks.CancelReason(_) {
     fail error.unavailable("other analyses are still running")
   }
 }
 
-fn answer(factory: Factory, question: Question) -> Answer {
+// What the period's own handling says.
+data Analysis { overall: Counts, ranked: List<Suspect>, shortlist: Shortlist? }
+
+fn analyze(factory: Factory) -> Analysis {
   found = factory.tally()
   ranked = ranking.rank(found)
-  suggested = suggestions.suggest(factory, ranked)
+  Analysis { overall: found.overall, shortlist: Shortlist.of(factory, ranked), ranked }
+}
+
+// Each candidate met the suspect that it tests, so only the other has to be looked for.
+fn that_met_both(edit tx: Tx, shortlist: Shortlist) -> Set<Text> {
+  var found = Set<Text>()
+  for other in [shortlist.first, shortlist.second] {
+    wafers =
+      shortlist.candidates.filter_map(each => if each.tests != other { each.wafer } else { none })
+    found.extend(records.that_ever_met(edit tx, other, wafers))
+  }
+
+  found
+}
+
+fn answer(analysis: Analysis, met_both: Set<Text>, limit: Limit) -> Answer {
+  suggested = analysis.shortlist.map(list => list.suggest(met_both)) else []
   Answer {
-    wafers: found.overall,
-    suspect_count: ranked.size,
-    suspects: ranked.first_items(question.limit).map(suspect => shown(suspect, found.overall)),
-    inspect_next: suggested.first_items(question.limit).map(each => to_inspect(each)),
+    wafers: analysis.overall,
+    suspect_count: analysis.ranked.size,
+    suspects: analysis.ranked.first_items(limit).map(suspect => shown(suspect, analysis.overall)),
+    inspect_next: suggested.first_items(limit).map(each => to_inspect(each)),
   }
 }
 

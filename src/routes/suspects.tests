@@ -198,3 +198,29 @@ test "a period's suggestions leave out a wafer that met the other suspect at any
     expect to_inspect_in("") == ["p5 in E tests CMP-2", "p3 in F tests FOUP-7"]
   })
 }
+
+test "a period's ranking and its suggestions see the same reports" {
+  with_server(() => {
+    expect arrive(0, "A", "a") == "204" and arrive(0, "B", "b") == "204"
+    expect arrive(0, "C", "c") == "204"
+    for lot in ["A", "B"] { handle(1, lot, "carrier", "FOUP") }
+    handle(2, "A", "station", "CMP")
+    inspect(3, "scratched", "a")
+
+    // One record is in the period and adds c. The other is outside it, and rules b out.
+    report = [(2, "C"), (9, "B")].map(
+      ((at, lot)) => scenes.handling_record(hour(at), lot, "station", "CMP")
+    )
+    turn = each(0..6)
+    answers = tasks.map_index(6, i => {
+      if i == turn {
+        expect scenes.post_batch("handlings", report).status() == 200
+      }
+
+      to_inspect_in("to={hour(4)}")
+    })
+
+    expect answers[turn] == ["c in C tests CMP"]
+    expect answers.all(each => each == ["b in B tests FOUP"] or each == ["c in C tests CMP"])
+  })
+}

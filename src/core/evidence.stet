@@ -77,6 +77,14 @@ pub spec fn Wafer.verdict(self, log: HandlingLog, equipment: Equipment) -> Verdi
   if @vouches_for(log, equipment) { :clean } else { :uninspected }
 }
 
+// The verdict on all the equipment together, as if it were one machine.
+pub spec fn Wafer.overall_verdict(self, log: HandlingLog) -> Verdict? {
+  if not any equipment: Equipment { @passed_through(log, equipment) } { return none }
+  if any equipment: Equipment { @implicates(log, equipment) } { return :implicated }
+  if findings.is_scratched(@inspections) { return :damaged_elsewhere }
+  if any equipment: Equipment { @vouches_for(log, equipment) } { :clean } else { :uninspected }
+}
+
 // Nothing is blamed for a scratch that was seen before it had the wafer.
 pub proof fn blame_needs_an_opportunity(wafer: Wafer, log: HandlingLog, equipment: Equipment) {
   claim if wafer.verdict(log, equipment) is some(:implicated) {

@@ -32,9 +32,10 @@ fn Counts.add(edit self, verdict: Verdict) {
 pub data Tally { overall: Counts, by_equipment: Map<Equipment, Counts> }
 
 pub fn Factory.tally(self) -> Tally {
-  claim every equipment: Equipment {
-    are_counts_of(counts_in(result.by_equipment, equipment), equipment, @wafers, @log)
-  }
+  claim result.is_of(self)
+
+  // Nothing has more than its whole share of the implicated wafers, or of the clean ones.
+  claim every _, counts in result.by_equipment { counts.are_within(result.overall) }
 
   var overall = Counts {}, by_equipment = Map<Equipment, Counts>()
   for index, wafer in @wafers {
@@ -42,9 +43,14 @@ pub fn Factory.tally(self) -> Tally {
       are_counts_of(counts_in(by_equipment, equipment), equipment, @wafers[..index], @log)
     }
 
+    invariant are_totals_of(overall, @wafers[..index], @log)
+    invariant every equipment: Equipment { counts_in(by_equipment, equipment).are_within(overall) }
+
     verdicts = wafer.verdicts(@log)
     add_each(edit by_equipment, verdicts)
-    if most_telling(verdicts) is some(verdict) { overall.add(verdict) }
+    telling = most_telling(verdicts)
+    prove telling == wafer.overall_verdict(@log)
+    if telling is some(verdict) { overall.add(verdict) }
   }
 
   Tally { overall, by_equipment }
@@ -78,6 +84,16 @@ fn most_telling(verdicts: Map<Equipment, Verdict>) -> Verdict? {
 
 // ## For claims
 
+pub spec fn Tally.is_of(self, factory: Factory) -> Bool {
+  are_totals_of(@overall, factory.wafers, factory.log) and every equipment: Equipment {
+    are_counts_of(counts_in(@by_equipment, equipment), equipment, factory.wafers, factory.log)
+  }
+}
+
+pub spec fn Counts.are_within(self, overall: Counts) -> Bool {
+  0 <= @implicated <= overall.implicated and 0 <= @clean <= overall.clean
+}
+
 pub spec fn counts_in(by_equipment: Map<Equipment, Counts>, equipment: Equipment) -> Counts {
   by_equipment.get(equipment) else Counts {}
 }
@@ -103,4 +119,13 @@ pub spec fn are_counts_of(
     and counts.clean == wafers.count(wafer => wafer.verdict(log, equipment) is some(:clean))
     and counts.uninspected
       == wafers.count(wafer => wafer.verdict(log, equipment) is some(:uninspected))
+}
+
+pub spec fn are_totals_of(counts: Counts, wafers: [Wafer], log: HandlingLog) -> Bool {
+  counts.touched == wafers.count(wafer => wafer.overall_verdict(log) is not none)
+    and counts.touched == counts.damaged + counts.clean + counts.uninspected
+    and counts.implicated == wafers.count(wafer => wafer.overall_verdict(log) is some(:implicated))
+    and counts.clean == wafers.count(wafer => wafer.overall_verdict(log) is some(:clean))
+    and counts.uninspected
+      == wafers.count(wafer => wafer.overall_verdict(log) is some(:uninspected))
 }

@@ -14,13 +14,7 @@ pub data Shortlist { first: Equipment, second: Equipment, candidates: List<Sugge
 
 pub fn Shortlist.of(factory: Factory, ranked: [Suspect]) -> Shortlist? {
   claim (result is none) == (ranked.size < 2)
-  claim if result is some(list) {
-    list.first == ranked[0].equipment
-      and list.second == ranked[1].equipment
-      and are_all_that_separate(
-        list.candidates, factory.wafers, factory.log, list.first, list.second,
-      )
-  }
+  claim if result is some(list) { list.is_of(factory, ranked) }
 
   [first, second, ..] = ranked else return none
   rivals = Map.of(ranked[2..], suspect => (suspect.equipment, max(suspect.points, 0)))
@@ -35,6 +29,8 @@ pub fn Shortlist.of(factory: Factory, ranked: [Suspect]) -> Shortlist? {
       second.equipment,
     )
 
+    invariant are_different_wafers(found)
+
     if consider(wafer, factory.log, first.equipment, second.equipment, rivals) is some(suggestion) {
       found.push(suggestion)
     }
@@ -47,12 +43,24 @@ pub fn Shortlist.of(factory: Factory, ranked: [Suspect]) -> Shortlist? {
 // two suspects take turns, so that an inspector who only gets through the first few has tested
 // both.
 pub fn Shortlist.suggest(self, met_both: Set<Text>) -> List<Suggestion> {
-  claim every each in result { @candidates.has(each) and not met_both.has(each.wafer) }
-  claim every each in @candidates { met_both.has(each.wafer) or result.has(each) }
+  claim @leads_to(result, met_both)
 
   var kept = @candidates.filter(each => not met_both.has(each.wafer))
+  spec unsorted = kept
+  prove if are_different_wafers(@candidates) { are_different_wafers(kept) }
   kept.sort_by(each => (each.rival_points, each.wafer[..]))
-  take_turns(kept.filter(each => each.tests == @first), kept.filter(each => each.tests != @first))
+  firsts = kept.filter(each => each.tests == @first)
+  seconds = kept.filter(each => each.tests != @first)
+  prove kept.sorted((a, b) => is_better(a, b))
+  prove firsts.sorted((a, b) => is_better(a, b))
+  prove seconds.sorted((a, b) => is_better(a, b))
+  suggested = take_turns(firsts, seconds)
+  proof dealing_keeps_order(suggested, firsts, seconds, @first)
+  prove is_permutation(firsts + seconds, kept)
+  prove is_permutation(suggested, kept)
+  proof permutation_distinct(kept, unsorted, each => each.wafer)
+  proof permutation_distinct(suggested, kept, each => each.wafer)
+  suggested
 }
 
 fn consider(
@@ -89,9 +97,15 @@ fn rival_points(verdicts: Map<Equipment, Verdict>, rivals: Map<Equipment, Int>) 
 
 fn take_turns(a: [Suggestion], b: [Suggestion]) -> List<Suggestion> {
   claim every each: Suggestion { result.has(each) == (a.has(each) or b.has(each)) }
+  claim is_permutation(result, a + b)
+  claim every place, each in result { is_dealt(each, place, a, b) }
 
   var merged = List<Suggestion>()
   for turn in 0..max(a.size, b.size) {
+    invariant merged.size == min(turn, a.size) + min(turn, b.size)
+    invariant every place, each in merged { is_dealt(each, place, a, b) }
+    invariant is_permutation(merged, a.first_items(turn) + b.first_items(turn))
+
     if turn < a.size { merged.push(a[turn]) }
     if turn < b.size { merged.push(b[turn]) }
   }
@@ -100,6 +114,26 @@ fn take_turns(a: [Suggestion], b: [Suggestion]) -> List<Suggestion> {
 }
 
 // ## For claims
+
+pub spec fn Shortlist.is_of(self, factory: Factory, ranked: [Suspect]) -> Bool {
+  ranked.size >= 2
+    and @first == ranked[0].equipment
+    and @second == ranked[1].equipment
+    and are_all_that_separate(@candidates, factory.wafers, factory.log, @first, @second)
+    and are_different_wafers(@candidates)
+}
+
+pub spec fn Shortlist.leads_to(self, suggested: [Suggestion], met_both: Set<Text>) -> Bool {
+  (every each in suggested { @candidates.has(each) and not met_both.has(each.wafer) })
+    and (every each in @candidates { met_both.has(each.wafer) or suggested.has(each) })
+    and (are_different_wafers(suggested) or not are_different_wafers(@candidates))
+    and are_in_turns(suggested, @first)
+    and are_best_first(suggested, @first)
+}
+
+spec fn are_different_wafers(suggestions: [Suggestion]) -> Bool {
+  suggestions.all_distinct(each => each.wafer)
+}
 
 // The wafer is still in the factory, and has passed through `tested` but never `other`. It isn't
 // known to be scratched, and nobody has inspected it since.
@@ -139,4 +173,48 @@ spec fn are_all_that_separate(
         any suggestion in suggestions { suggestion.wafer == wafer.name }
       }
     }
+}
+
+// The likelier suspect has the even places, and the other has the odd ones, until one runs out.
+spec fn are_in_turns(suggested: [Suggestion], first: Equipment) -> Bool {
+  every later in 0..suggested.size {
+    every place in 0..later {
+      is_first = suggested[place].tests == first
+      if is_first != (suggested[later].tests == first) { is_first == (place % 2 == 0) }
+    }
+  }
+}
+
+spec fn are_best_first(suggested: [Suggestion], first: Equipment) -> Bool {
+  suggested.sorted((a, b) => (a.tests == first) == (b.tests == first) and is_better(a, b))
+}
+
+spec fn is_better(a: Suggestion, b: Suggestion) -> Bool {
+  a.rival_points < b.rival_points or (a.rival_points == b.rival_points and a.wafer < b.wafer)
+}
+
+spec fn is_dealt(each: Suggestion, place: Int, a: [Suggestion], b: [Suggestion]) -> Bool {
+  rounds = min(a.size, b.size)
+  if place < 2 * rounds {
+    if place % 2 == 0 { a.get(place / 2) == each } else { b.get(place / 2) == each }
+  } else if a.size > rounds {
+    a.get(place - rounds) == each
+  } else {
+    b.get(place - rounds) == each
+  }
+}
+
+proof fn dealing_keeps_order(
+  merged: [Suggestion],
+  a: [Suggestion],
+  b: [Suggestion],
+  first: Equipment,
+) {
+  require every place, each in merged { is_dealt(each, place, a, b) }
+  require every each in a { each.tests == first }
+  require every each in b { each.tests != first }
+  require a.sorted((x, y) => is_better(x, y)), b.sorted((x, y) => is_better(x, y))
+
+  claim are_in_turns(merged, first)
+  claim are_best_first(merged, first)
 }

@@ -13,11 +13,19 @@ pub data Suggestion { wafer: Text, lot: Text, tests: Equipment, rival_points: In
 pub data Shortlist { first: Equipment, second: Equipment, candidates: List<Suggestion> }
 
 pub fn Shortlist.of(factory: Factory, ranked: [Suspect]) -> Shortlist? {
+  proved require ranked.all_distinct(suspect => suspect.equipment)
+
   claim (result is none) == (ranked.size < 2)
   claim if result is some(list) { list.is_of(factory, ranked) }
 
   [first, second, ..] = ranked else return none
   rivals = Map.of(ranked[2..], suspect => (suspect.equipment, max(suspect.points, 0)))
+  spec others = ranked[2..]
+  prove others.all_distinct(suspect => suspect.equipment)
+  prove rivals.entry_list().size == others.size
+  prove every i, rival in rivals.entry_list() {
+    rival.key == others[i].equipment and rival.value == max(others[i].points, 0)
+  }
 
   var found = List<Suggestion>()
   for index, wafer in factory.wafers {
@@ -30,7 +38,9 @@ pub fn Shortlist.of(factory: Factory, ranked: [Suspect]) -> Shortlist? {
     )
 
     invariant are_different_wafers(found)
+    invariant are_weighed(found, factory, others)
 
+    proof same_weights(wafer, factory.log, rivals.entry_list(), others)
     if consider(wafer, factory.log, first.equipment, second.equipment, rivals) is some(suggestion) {
       found.push(suggestion)
     }
@@ -75,6 +85,11 @@ fn consider(
     none => not separates(wafer, log, first, second) and not separates(wafer, log, second, first)
   }
 
+  claim if result is some(suggestion) {
+    suggestion.rival_points
+      == rivals.entry_list().sum(rival => weight(wafer.verdict(log, rival.key), rival.value))
+  }
+
   lot = try wafer.moves.last()?.lot
   verdicts = wafer.verdicts(log)
   tests = match (verdicts.get(first), verdicts.get(second)) {
@@ -87,8 +102,16 @@ fn consider(
 }
 
 fn rival_points(verdicts: Map<Equipment, Verdict>, rivals: Map<Equipment, Int>) -> Int {
+  claim result == rivals.entry_list().sum(rival => weight(verdicts.get(rival.key), rival.value))
+
   var total = 0
   for equipment, verdict in verdicts {
+    invariant total == rivals.entry_list().sum(rival => if _rest.has(rival.key) {
+      0
+    } else {
+      weight(verdicts.get(rival.key), rival.value)
+    })
+
     if verdict == :uninspected and rivals.get(equipment) is some(points) { total += points }
   }
 
@@ -121,6 +144,7 @@ pub spec fn Shortlist.is_of(self, factory: Factory, ranked: [Suspect]) -> Bool {
     and @second == ranked[1].equipment
     and are_all_that_separate(@candidates, factory.wafers, factory.log, @first, @second)
     and are_different_wafers(@candidates)
+    and are_weighed(@candidates, factory, ranked[2..])
 }
 
 pub spec fn Shortlist.leads_to(self, suggested: [Suggestion], met_both: Set<Text>) -> Bool {
@@ -175,6 +199,24 @@ spec fn are_all_that_separate(
     }
 }
 
+// A third suspect weighs against a wafer that's uninspected for it, by its points if it has any.
+spec fn are_weighed(suggestions: [Suggestion], factory: Factory, rivals: [Suspect]) -> Bool {
+  every suggestion in suggestions {
+    any wafer in factory.wafers {
+      wafer.name == suggestion.wafer
+        and suggestion.rival_points == doubt(wafer, factory.log, rivals)
+    }
+  }
+}
+
+spec fn doubt(wafer: Wafer, log: HandlingLog, rivals: [Suspect]) -> Int {
+  rivals.sum(rival => weight(wafer.verdict(log, rival.equipment), max(rival.points, 0)))
+}
+
+spec fn weight(verdict: Verdict?, points: Int) -> Int {
+  if verdict is some(:uninspected) { points } else { 0 }
+}
+
 // The likelier suspect has the even places, and the other has the odd ones, until one runs out.
 spec fn are_in_turns(suggested: [Suggestion], first: Equipment) -> Bool {
   every later in 0..suggested.size {
@@ -217,4 +259,19 @@ proof fn dealing_keeps_order(
 
   claim are_in_turns(merged, first)
   claim are_best_first(merged, first)
+}
+
+proof fn same_weights(
+  wafer: Wafer,
+  log: HandlingLog,
+  entries: [MapEntry<Equipment, Int>],
+  rivals: [Suspect],
+) {
+  require entries.size == rivals.size
+  require every i, entry in entries {
+    entry.key == rivals[i].equipment and entry.value == max(rivals[i].points, 0)
+  }
+
+  claim entries.sum(rival => weight(wafer.verdict(log, rival.key), rival.value))
+    == doubt(wafer, log, rivals)
 }

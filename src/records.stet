@@ -1,4 +1,6 @@
 // Reads all that an analysis needs from the database.
+part proofs/records
+
 import error
 import sql { Row }
 import server/db { Tx }
@@ -16,6 +18,8 @@ pub fn Period.is_all_time(self) -> Bool { @from is none and @to is none }
 
 data MoveRow is Row { wafer: Text, move: Move }
 data InspectionRow is Row { wafer: Text, inspection: Inspection }
+
+fn MoveRow.wafer_name(self) -> Str { @wafer }
 
 pub type Records {
   handlings: List<Handling>,
@@ -66,19 +70,46 @@ fn check_size(rows: Int, most_rows: Size) {
 }
 
 pub fn Records.to_factory(self) -> Factory {
+  claim @describe(result)
+
   var inspections = Map<Text, List<Inspection>>()
-  for row in @inspections {
+  for index, row in @inspections {
+    invariant every name: Text {
+      (inspections.get(name) else []) == inspections_of(@inspections[..index], name)
+    }
+
     inspections.get_or_insert(row.wafer, []).push(row.inspection)
   }
 
-  wafers = @moves.chunks_by(row => row.wafer[..]).map(rows => Wafer {
+  runs = @moves.chunks_by(MoveRow.wafer_name)
+  prove identical(runs, runs_of(@moves))
+  wafers = runs.map(rows => Wafer {
     name: rows[0].wafer,
     // allow(slow-guard): The database keeps this order, and one more pass is cheap.
     moves: rows.map(row => row.move),
     inspections: inspections.get(rows[0].wafer) else [],
   })
 
-  Factory { wafers, log: HandlingLog.of(@handlings) }
+  factory = Factory { wafers, log: HandlingLog.of(@handlings) }
+  prove factory.wafers.size == runs.size
+  prove every i, wafer in factory.wafers {
+    wafer.name == runs[i][0].wafer and wafer.moves == runs[i].map(row => row.move)
+  }
+
+  prove factory.wafers.all_distinct(wafer => wafer.name)
+  prove runs.all_distinct(run => run[0].wafer)
+  proof every_row_has_a_run(@moves)
+  proof runs_are_whole(@moves)
+  prove every row in @moves {
+    any wafer in factory.wafers { wafer.name == row.wafer }
+  }
+
+  prove every wafer in factory.wafers { wafer.moves == moves_of(@moves, wafer.name) }
+  prove every wafer in factory.wafers {
+    wafer.inspections == inspections_of(@inspections, wafer.name)
+  }
+
+  factory
 }
 
 // Returns those of the wafers that have this equipment anywhere in their journeys.
@@ -106,4 +137,27 @@ pub fn that_ever_met(edit tx: Tx, equipment: Equipment, wafers: [Str]) -> List<T
   }
 
   found
+}
+
+// ## For claims
+
+// The factory has every record, and no others. Each wafer has its own, in the order that they came.
+pub spec fn Records.describe(self, factory: Factory) -> Bool {
+  (every record: Handling { factory.log.has(record) == @handlings.has(record) })
+    and (every row in @moves {
+      any wafer in factory.wafers { wafer.name == row.wafer }
+    })
+    and every wafer in factory.wafers {
+      not wafer.moves.is_empty()
+        and wafer.moves == moves_of(@moves, wafer.name)
+        and wafer.inspections == inspections_of(@inspections, wafer.name)
+    }
+}
+
+spec fn moves_of(rows: [MoveRow], wafer: Str) -> [Move] {
+  rows.filter(row => row.wafer == wafer).map(row => row.move)
+}
+
+spec fn inspections_of(rows: [InspectionRow], wafer: Str) -> [Inspection] {
+  rows.filter(row => row.wafer == wafer).map(row => row.inspection)
 }

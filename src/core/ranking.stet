@@ -77,7 +77,7 @@ pub spec fn exact_score(counts: Counts, overall: Counts) -> F64 {
   F64(exact_points(counts, overall)) / F64(exact_full_points(overall))
 }
 
-spec fn exact_points(counts: Counts, overall: Counts) -> Int {
+pub spec fn exact_points(counts: Counts, overall: Counts) -> Int {
   counts.implicated * max(overall.clean, 1) - counts.clean * max(overall.implicated, 1)
 }
 

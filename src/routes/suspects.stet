@@ -9,7 +9,7 @@ import server/verbs { Verbs }
 import /src/core/handling { Equipment, Kind }
 import /src/core/ranking { Suspect }
 import /src/core/suggestions { Shortlist, Suggestion }
-import /src/core/tally { Counts, Factory }
+import /src/core/tally { Counts, Factory, Tally }
 import /src/records { Period }
 
 // An analysis works in memory, so this bounds the rows that it reads from each table.
@@ -72,6 +72,8 @@ fn show_suspects(_: SignedIn<Text>, request: http.Request, question: Question) -
 data Analysis { overall: Counts, ranked: List<Suspect>, shortlist: Shortlist? }
 
 fn analyze(factory: Factory) -> Analysis {
+  claim result.is_of(factory)
+
   found = factory.tally()
   ranked = ranking.rank(found)
   Analysis { overall: found.overall, shortlist: Shortlist.of(factory, ranked), ranked }
@@ -90,6 +92,8 @@ fn that_met_both(edit tx: Tx, shortlist: Shortlist) -> Set<Text> {
 }
 
 fn answer(analysis: Analysis, met_both: Set<Text>, limit: Limit) -> Answer {
+  claim result.shows(analysis, met_both, limit)
+
   suggested = analysis.shortlist.map(list => list.suggest(met_both)) else []
   Answer {
     wafers: analysis.overall,
@@ -110,4 +114,46 @@ fn shown(suspect: Suspect, overall: Counts) -> RankedSuspect {
 
 fn to_inspect(suggestion: Suggestion) -> WaferToInspect {
   WaferToInspect { wafer: suggestion.wafer, lot: suggestion.lot, tests: suggestion.tests }
+}
+
+// ## For claims
+
+spec fn Analysis.is_of(self, factory: Factory) -> Bool {
+  (any found: Tally {
+    found.is_of(factory) and found.overall == @overall and ranking.is_ranking_of(@ranked, found)
+  })
+    and match @shortlist {
+      some(list) => list.is_of(factory, @ranked)
+      none => @ranked.size < 2
+    }
+}
+
+spec fn Answer.shows(self, analysis: Analysis, met_both: Set<Text>, limit: Int) -> Bool {
+  @wafers == analysis.overall
+    and @suspect_count == analysis.ranked.size
+    and @suspects.size == min(analysis.ranked.size, limit)
+    and (every place, each in @suspects { each.shows(analysis.ranked[place], analysis.overall) })
+    and match analysis.shortlist {
+      some(list) => any suggested: List<Suggestion> {
+        list.leads_to(suggested, met_both)
+          and @inspect_next.size == min(suggested.size, limit)
+          and every place, each in @inspect_next { each.shows(suggested[place]) }
+      }
+      none => @inspect_next.is_empty()
+    }
+}
+
+spec fn RankedSuspect.shows(self, suspect: Suspect, overall: Counts) -> Bool {
+  @kind == suspect.equipment.kind
+    and @name == suspect.equipment.name
+    and @wafers == suspect.counts
+    and if suspect.points == ranking.exact_points(suspect.counts, overall) {
+      identical(@score, ranking.exact_score(suspect.counts, overall))
+    } else {
+      true
+    }
+}
+
+spec fn WaferToInspect.shows(self, suggestion: Suggestion) -> Bool {
+  @wafer == suggestion.wafer and @lot == suggestion.lot and @tests == suggestion.tests
 }

@@ -10,7 +10,7 @@ import /src/core/handling { Equipment, Kind }
 import /src/core/ranking { Suspect }
 import /src/core/suggestions { Shortlist, Suggestion }
 import /src/core/tally { Counts, Factory, Tally }
-import /src/records { Period }
+import /src/records { Period, Records }
 
 // An analysis works in memory, so this bounds the rows that it reads from each table.
 const most_rows = 1_000_000
@@ -43,6 +43,33 @@ data Answer is Json {
 }
 
 fn show_suspects(_: SignedIn<Text>, request: http.Request, question: Question) -> Answer {
+  // The reply is the answer for the analysis of what was loaded, for the period that was asked
+  // about.
+  claim before records.load(_, asked, _) { asked.from == question.from and asked.to == question.to }
+  claim before analyze(given) {
+    any records.load(_, _, _) returned loaded { identical(given, loaded) }
+  }
+
+  claim before answer(analysis, _, limit) {
+    limit == question.limit and any analyze(_) returned analyzed { identical(analysis, analyzed) }
+  }
+
+  claim if succeeds {
+    any answer(_, _, _) returned sent { identical(result, sent) }
+  }
+
+  // A period's shortlist is always looked up, and what's found is what the answer leaves out.
+  claim before answer(analysis, met_both, _) {
+    match analysis.shortlist {
+      some(list) if question.from is not none or question.to is not none => any that_met_both(
+        _, asked,
+      ) returned found {
+        asked == list and found == met_both
+      }
+      else => met_both.is_empty()
+    }
+  }
+
   if question.from is some(from) and question.to is some(to) and to <= from {
     fail error.with_field(error.bad_request("must be later than from", code: "bad_time"), "to")
   }
@@ -54,7 +81,7 @@ fn show_suspects(_: SignedIn<Text>, request: http.Request, question: Question) -
     var met_both = Set<Text>()
     analysis = db.long_snapshot(edit met_both, (tx, found) => {
       loaded = records.load(edit tx, period, most_rows)
-      analyzed = request.compute(() => analyze(loaded.to_factory()))
+      analyzed = request.compute(() => analyze(loaded))
       if not period.is_all_time() and analyzed.shortlist is some(shortlist) {
         found = that_met_both(edit tx, shortlist)
       }
@@ -71,9 +98,10 @@ fn show_suspects(_: SignedIn<Text>, request: http.Request, question: Question) -
 // What the period's own handling says.
 data Analysis { overall: Counts, ranked: List<Suspect>, shortlist: Shortlist? }
 
-fn analyze(factory: Factory) -> Analysis {
-  claim result.is_of(factory)
+fn analyze(loaded: Records) -> Analysis {
+  claim result.is_of(loaded)
 
+  factory = loaded.to_factory()
   found = factory.tally()
   ranked = ranking.rank(found)
   Analysis { overall: found.overall, shortlist: Shortlist.of(factory, ranked), ranked }
@@ -81,6 +109,26 @@ fn analyze(factory: Factory) -> Analysis {
 
 // Each candidate met the suspect that it tests, so only the other has to be looked for.
 fn that_met_both(edit tx: Tx, shortlist: Shortlist) -> Set<Text> {
+  // Each suspect is looked for in the journeys of the wafers that would test the other.
+  claim before records.that_ever_met(_, other, wafers) { are_to_look_up(wafers, other, shortlist) }
+  claim if succeeds { records.that_ever_met(equipment: shortlist.first) returned _ }
+  claim if succeeds {
+    records.that_ever_met(equipment: shortlist.second) returned _
+  }
+
+  // It returns all that those lookups find, and no others.
+  claim if succeeds {
+    every records.that_ever_met(_, _, _) returned met {
+      every wafer in met { result.has(wafer) }
+    }
+  }
+
+  claim if succeeds {
+    every wafer in result {
+      any records.that_ever_met(_, _, _) returned met { met.has(wafer) }
+    }
+  }
+
   var found = Set<Text>()
   for other in [shortlist.first, shortlist.second] {
     wafers =
@@ -118,14 +166,18 @@ fn to_inspect(suggestion: Suggestion) -> WaferToInspect {
 
 // ## For claims
 
-spec fn Analysis.is_of(self, factory: Factory) -> Bool {
-  (any found: Tally {
-    found.is_of(factory) and found.overall == @overall and ranking.is_ranking_of(@ranked, found)
-  })
-    and match @shortlist {
-      some(list) => list.is_of(factory, @ranked)
-      none => @ranked.size < 2
-    }
+spec fn Analysis.is_of(self, loaded: Records) -> Bool {
+  opaque
+  any factory: Factory, found: Tally {
+    loaded.describe(factory)
+      and found.is_of(factory)
+      and @overall == found.overall
+      and ranking.is_ranking_of(@ranked, found)
+      and match @shortlist {
+        some(list) => list.is_of(factory, @ranked)
+        none => @ranked.size < 2
+      }
+  }
 }
 
 spec fn Answer.shows(self, analysis: Analysis, met_both: Set<Text>, limit: Int) -> Bool {
@@ -156,4 +208,12 @@ spec fn RankedSuspect.shows(self, suspect: Suspect, overall: Counts) -> Bool {
 
 spec fn WaferToInspect.shows(self, suggestion: Suggestion) -> Bool {
   @wafer == suggestion.wafer and @lot == suggestion.lot and @tests == suggestion.tests
+}
+
+spec fn are_to_look_up(wafers: [Str], other: Equipment, shortlist: Shortlist) -> Bool {
+  (other == shortlist.first or other == shortlist.second)
+    and (every each in shortlist.candidates { each.tests == other or wafers.has(each.wafer) })
+    and every wafer in wafers {
+      any each in shortlist.candidates { each.wafer == wafer and each.tests != other }
+    }
 }

@@ -1,16 +1,14 @@
 // The route that ranks the suspects, and says which wafers to inspect next.
 import error
-import json { Json }
 import semaphore
 import tasks
 import server/db { Tx }
 import server/http { SignedIn }
 import server/verbs { Verbs }
-import /src/core/handling { Equipment, Kind }
-import /src/core/ranking { Suspect }
-import /src/core/suggestions { Shortlist, Suggestion }
-import /src/core/tally { Counts, Factory, Tally }
-import /src/records { Period, Records }
+import /src/answers { Answer, Limit, analyze, answer }
+import /src/core/handling { Equipment }
+import /src/core/suggestions { Shortlist }
+import /src/records { Period }
 
 // An analysis works in memory, so this bounds the rows that it reads from each table.
 const most_rows = 1_000_000
@@ -26,21 +24,8 @@ pub fn add_routes(edit router: http.Router<Text>) {
   })
 }
 
-type Limit = Int where 1 <= it <= 10_000
-
 // The limit applies to each of the answer's lists.
 data Question is http.Query { from: Moment? = none, to: Moment? = none, limit: Limit = 20 }
-
-data RankedSuspect is Json { kind: Kind, name: Text, score: F64, wafers: Counts }
-data WaferToInspect is Json { wafer: Text, lot: Text, tests: Equipment }
-
-// `suspect_count` includes those that are past the limit.
-data Answer is Json {
-  wafers: Counts,
-  suspect_count: Int,
-  suspects: List<RankedSuspect>,
-  inspect_next: List<WaferToInspect>,
-}
 
 fn show_suspects(_: SignedIn<Text>, request: http.Request, question: Question) -> Answer {
   // The reply is the answer for the analysis of what was loaded, for the period that was asked
@@ -60,13 +45,10 @@ fn show_suspects(_: SignedIn<Text>, request: http.Request, question: Question) -
 
   // A period's shortlist is always looked up, and what's found is what the answer leaves out.
   claim before answer(analysis, met_both, _) {
-    match analysis.shortlist {
-      some(list) if question.from is not none or question.to is not none => any that_met_both(
-        _, asked,
-      ) returned found {
-        asked == list and found == met_both
-      }
-      else => met_both.is_empty()
+    if (question.from is not none or question.to is not none) and analysis.shortlist is some(list) {
+      any that_met_both(_, asked) returned found { asked == list and found == met_both }
+    } else {
+      met_both.is_empty()
     }
   }
 
@@ -93,18 +75,6 @@ fn show_suspects(_: SignedIn<Text>, request: http.Request, question: Question) -
   }) catch tasks.CancelReason(_) {
     fail error.unavailable("other analyses are still running")
   }
-}
-
-// What the period's own handling says.
-data Analysis { overall: Counts, ranked: List<Suspect>, shortlist: Shortlist? }
-
-fn analyze(loaded: Records) -> Analysis {
-  claim result.is_of(loaded)
-
-  factory = loaded.to_factory()
-  found = factory.tally()
-  ranked = ranking.rank(found)
-  Analysis { overall: found.overall, shortlist: Shortlist.of(factory, ranked), ranked }
 }
 
 // Each candidate met the suspect that it tests, so only the other has to be looked for.
@@ -139,76 +109,7 @@ fn that_met_both(edit tx: Tx, shortlist: Shortlist) -> Set<Text> {
   found
 }
 
-fn answer(analysis: Analysis, met_both: Set<Text>, limit: Limit) -> Answer {
-  claim result.shows(analysis, met_both, limit)
-
-  suggested = analysis.shortlist.map(list => list.suggest(met_both)) else []
-  Answer {
-    wafers: analysis.overall,
-    suspect_count: analysis.ranked.size,
-    suspects: analysis.ranked.first_items(limit).map(suspect => shown(suspect, analysis.overall)),
-    inspect_next: suggested.first_items(limit).map(each => to_inspect(each)),
-  }
-}
-
-fn shown(suspect: Suspect, overall: Counts) -> RankedSuspect {
-  RankedSuspect {
-    kind: suspect.equipment.kind,
-    name: suspect.equipment.name,
-    score: suspect.score(overall),
-    wafers: suspect.counts,
-  }
-}
-
-fn to_inspect(suggestion: Suggestion) -> WaferToInspect {
-  WaferToInspect { wafer: suggestion.wafer, lot: suggestion.lot, tests: suggestion.tests }
-}
-
 // ## For claims
-
-spec fn Analysis.is_of(self, loaded: Records) -> Bool {
-  opaque
-  any factory: Factory, found: Tally {
-    loaded.describe(factory)
-      and found.is_of(factory)
-      and @overall == found.overall
-      and ranking.is_ranking_of(@ranked, found)
-      and match @shortlist {
-        some(list) => list.is_of(factory, @ranked)
-        none => @ranked.size < 2
-      }
-  }
-}
-
-spec fn Answer.shows(self, analysis: Analysis, met_both: Set<Text>, limit: Int) -> Bool {
-  @wafers == analysis.overall
-    and @suspect_count == analysis.ranked.size
-    and @suspects.size == min(analysis.ranked.size, limit)
-    and (every place, each in @suspects { each.shows(analysis.ranked[place], analysis.overall) })
-    and match analysis.shortlist {
-      some(list) => any suggested: List<Suggestion> {
-        list.leads_to(suggested, met_both)
-          and @inspect_next.size == min(suggested.size, limit)
-          and every place, each in @inspect_next { each.shows(suggested[place]) }
-      }
-      none => @inspect_next.is_empty()
-    }
-}
-
-spec fn RankedSuspect.shows(self, suspect: Suspect, overall: Counts) -> Bool {
-  @kind == suspect.equipment.kind
-    and @name == suspect.equipment.name
-    and @wafers == suspect.counts
-    and if suspect.points == ranking.exact_points(suspect.counts, overall) {
-      identical(@score, ranking.exact_score(suspect.counts, overall))
-    } else {
-      true
-    }
-}
-
-spec fn WaferToInspect.shows(self, suggestion: Suggestion) -> Bool {
-  @wafer == suggestion.wafer and @lot == suggestion.lot and @tests == suggestion.tests
-}
 
 spec fn are_to_look_up(wafers: [Str], other: Equipment, shortlist: Shortlist) -> Bool {
   (other == shortlist.first or other == shortlist.second)

@@ -1,3 +1,4 @@
+import json
 import keys { KeyChecks }
 import server/scenarios
 import server/test_db

@@ -1,6 +1,7 @@
 // Turns the records that were loaded into the answer to GET /suspects. It uses no database.
 import json { Json }
-import ./core/handling { Equipment, Kind }
+import ./core/evidence { Wafer }
+import ./core/handling { Equipment, HandlingLog, Kind }
 import ./core/ranking { Suspect }
 import ./core/suggestions { Shortlist, Suggestion }
 import ./core/tally { Counts, Factory, Tally }
@@ -10,7 +11,9 @@ import ./records { Records }
 pub data Analysis { overall: Counts, ranked: List<Suspect>, shortlist: Shortlist? }
 
 pub fn analyze(loaded: Records) -> Analysis {
-  claim result.is_of(loaded)
+  claim any factory: Factory, found: Tally {
+    loaded.describe(factory) and result.is_of(factory, found)
+  }
 
   factory = loaded.to_factory()
   found = factory.tally()
@@ -58,18 +61,73 @@ fn to_inspect(suggestion: Suggestion) -> WaferToInspect {
 
 // ## For claims
 
-spec fn Analysis.is_of(self, loaded: Records) -> Bool {
-  opaque
-  any factory: Factory, found: Tally {
-    loaded.describe(factory)
-      and found.is_of(factory)
-      and @overall == found.overall
-      and ranking.is_ranking_of(@ranked, found)
-      and match @shortlist {
-        some(list) => list.is_of(factory, @ranked)
-        none => @ranked.size < 2
-      }
+// The claims on `analyze` and `answer` follow the code's steps. These say what an engineer relies
+// on, and use nothing but the answer and the wafers' journeys.
+pub proof fn the_answer_keeps_the_rules(
+  sent: Answer,
+  analysis: Analysis,
+  factory: Factory,
+  found: Tally,
+  met_both: Set<Text>,
+  limit: Int,
+) {
+  require analysis.is_of(factory, found), sent.shows(analysis, met_both, limit)
+
+  // A suspect's counts add up to the wafers that it touched, and its score follows from them.
+  claim every each in sent.suspects {
+    each.wafers.damaged + each.wafers.clean + each.wafers.uninspected
+      == factory.wafers.count(wafer => wafer.passed_through(factory.log, each.equipment()))
   }
+
+  claim every each in sent.suspects {
+    identical(each.score, ranking.exact_score(each.wafers, sent.wafers))
+  }
+
+  // A suggested wafer passed through exactly one of the first two suspects, and tests that one.
+  claim if sent.suspects.size >= 2 {
+    every each in sent.inspect_next {
+      any wafer in factory.wafers {
+        wafer.name == each.wafer
+          and tells_apart(
+            wafer,
+            factory.log,
+            each.tests,
+            sent.suspects[0].equipment(),
+            sent.suspects[1].equipment(),
+          )
+      }
+    }
+  }
+
+  claim every each in sent.inspect_next { not met_both.has(each.wafer) }
+
+  // Neither list repeats an entry.
+  claim sent.suspects.all_distinct(each => each.equipment())
+  claim sent.inspect_next.all_distinct(each => each.wafer)
+}
+
+spec fn tells_apart(
+  wafer: Wafer,
+  log: HandlingLog,
+  tested: Equipment,
+  first: Equipment,
+  second: Equipment,
+) -> Bool {
+  (tested == first or tested == second)
+    and wafer.passed_through(log, tested)
+    and wafer.passed_through(log, first) != wafer.passed_through(log, second)
+}
+
+spec fn RankedSuspect.equipment(self) -> Equipment { Equipment { kind: @kind, name: @name } }
+
+spec fn Analysis.is_of(self, factory: Factory, found: Tally) -> Bool {
+  found.is_of(factory)
+    and @overall == found.overall
+    and ranking.is_ranking_of(@ranked, found)
+    and match @shortlist {
+      some(list) => list.is_of(factory, @ranked)
+      none => @ranked.size < 2
+    }
 }
 
 spec fn Answer.shows(self, analysis: Analysis, met_both: Set<Text>, limit: Int) -> Bool {
@@ -88,14 +146,10 @@ spec fn Answer.shows(self, analysis: Analysis, met_both: Set<Text>, limit: Int) 
 }
 
 spec fn RankedSuspect.shows(self, suspect: Suspect, overall: Counts) -> Bool {
-  @kind == suspect.equipment.kind
-    and @name == suspect.equipment.name
+  has_its_points = suspect.points == ranking.exact_points(suspect.counts, overall)
+  @equipment() == suspect.equipment
     and @wafers == suspect.counts
-    and if suspect.points == ranking.exact_points(suspect.counts, overall) {
-      identical(@score, ranking.exact_score(suspect.counts, overall))
-    } else {
-      true
-    }
+    and (identical(@score, ranking.exact_score(suspect.counts, overall)) or not has_its_points)
 }
 
 spec fn WaferToInspect.shows(self, suggestion: Suggestion) -> Bool {

@@ -1,7 +1,8 @@
 import json
 import random
 import server/scenarios { anonymous }
-import ./model { ModelWafer }
+import ./days
+import ./model { Event, Hours }
 import ./scenes { add_account, admin, hour, lot_report, with_server }
 
 with scenarios
@@ -42,87 +43,45 @@ test "an engineer can read the records, and a stranger can't" {
   })
 }
 
-const lots: [Str] = ["A", "B", "C", "D"]
-const stations: [Str] = ["P", "Q", "R", "S", "T", "U"]
-
-// Moves the wafer to this lot, or out of the factory if it's there already.
-fn relocate(edit wafer: ModelWafer, at: Int, lot: Str) {
-  from = wafer.lot else {
-    expect scenes.arrive(at, lot, wafer.name) == "204"
-    wafer.lot = lot
-    return
-  }
-
-  if from == lot {
-    expect scenes.depart(at, lot, wafer.name) == "204"
-    wafer.lot = none
-  } else {
-    expect scenes.move(at, from, lot, wafer.name) == "204"
-    wafer.lot = lot
-  }
+fn ask(period: Hours, limit: Int = 20) -> json.Doc {
+  (from, to) = (period.from.map(at => hour(at)) else "", period.to.map(at => hour(at)) else "")
+  json.parse(admin().get("/suspects?from={from}&to={to}&limit={limit}").body)
 }
 
-// A period of the day. An end that's none is open.
-data Hours { from: Int? = none, to: Int? = none }
-
-fn Hours.has(self, at: Int) -> Bool { (@from else at) <= at < (@to else at + 1) }
-
-fn Hours.ask(self) -> json.Doc {
-  (from, to) = (@from.map(at => hour(at)) else "", @to.map(at => hour(at)) else "")
-  json.parse(admin().get("/suspects?from={from}&to={to}").body)
+fn counts(wafers: json.Node) -> List<Int> {
+  ["touched", "damaged", "clean", "uninspected", "implicated"].map(name => wafers.at(name).int())
 }
 
-// Plays a random day on both the server and the model. Each hour has moves, handling and an
-// inspection, all at the same moment. The records only reach the server at the end, shuffled.
-fn play_a_day(edit rng: random.Rng, period: Hours) -> List<ModelWafer> {
-  var wafers = List.filled_by(16, i => ModelWafer { name: "w{i}" })
-  for index, edit wafer in wafers { relocate(edit wafer, 0, lots[index % lots.size]) }
-
-  var handlings = List<Text>(), inspections = List<Text>()
-  for at in 0..12 {
-    for _ in 0..2 {
-      relocate(edit wafers[rng.below(wafers.size)], at, lots[rng.below(lots.size)])
-    }
-
-    (lot, station) = (lots[rng.below(lots.size)], stations[rng.below(stations.size)])
-    handlings.push(scenes.handling_record(hour(at), lot, "station", station))
-    for edit wafer in wafers {
-      if wafer.lot is some(own) and own == lot { wafer.handle(station, period.has(at)) }
-    }
-
-    edit looked_at = wafers[rng.below(wafers.size)]
-    is_scratched = rng.below(5) < 2
-    result = if is_scratched { "scratched" } else { "clean" }
-    inspections.push(scenes.inspection_record(hour(at), looked_at.name, result))
-    looked_at.inspect(is_scratched)
+fn check_answer(day: [Event], period: Hours, limit: Int) {
+  answer = ask(period, limit)
+  wafers = model.play(day, period)
+  ranked = model.suspects(wafers, days.stations)
+  expect counts(answer.at("wafers")) == model.totals(wafers)
+  expect answer.at("suspect_count").int() == ranked.size
+  expect answer.at("suspects").items().map(each => each.at("name").text())
+    == ranked.first_items(limit).map(each => each.name)
+  for index, wanted in ranked.first_items(limit) {
+    shown = answer.at("suspects").item(index)
+    expect counts(shown.at("wafers")) == wanted.counts
+    expect (shown.at("score").float() - wanted.score).abs() < 1e-12
   }
 
-  rng.shuffle(edit handlings)
-  rng.shuffle(edit inspections)
-  expect scenes.post_batch("inspections", inspections).status() == 200
-  expect scenes.post_batch("handlings", handlings).status() == 200
-  wafers
+  expect scenes.suggested(answer) == model.to_inspect(wafers, ranked).first_items(limit)
 }
 
 test "the server agrees with a model that marks each wafer as it goes" {
   set_time_limit(120s)
   with_server(() => {
     var rng = random.new(each(0..30))
-    period = each(Hours {}, Hours { from: 4 }, Hours { to: 7 }, Hours { from: 3, to: 9 })
-    wafers = play_a_day(edit rng, period)
-    answer = period.ask()
-
-    ranked = model.suspects(wafers, stations)
-    expect answer.at("suspects").items().map(each => each.at("name").text())
-      == ranked.map(each => each.name)
-    for index, wanted in ranked {
-      shown = answer.at("suspects").item(index)
-      names = ["touched", "damaged", "clean", "uninspected", "implicated"]
-      expect names.map(name => shown.at("wafers").at(name).int()) == wanted.counts
-      expect (shown.at("score").float() - wanted.score).abs() < 1e-12
+    day = days.draw(edit rng)
+    days.report(day, edit rng)
+    for period in [Hours {}, Hours { from: 4 }, Hours { to: 7 }, Hours { from: 3, to: 9 }] {
+      for limit in [20, 1 + rng.below(3)] { check_answer(day, period, limit) }
     }
 
-    expect scenes.suggested(answer) == model.to_inspect(wafers, ranked)
+    for from in 0..days.hours {
+      check_answer(day, Hours { from, to: from + 1 + rng.below(days.hours - from) }, 20)
+    }
   })
 }
 
@@ -130,11 +89,12 @@ test "in any period, a suggested wafer's journey has the suspect that it tests a
   set_time_limit(120s)
   with_server(() => {
     var rng = random.new(each(30..40))
-    wafers = play_a_day(edit rng, Hours {})
-    journeys = Map.of(wafers, wafer => (wafer.name, scenes.journey_of(wafer.name)))
+    day = days.draw(edit rng)
+    days.report(day, edit rng)
+    journeys = Map.of(days.wafers, wafer => (wafer, scenes.journey_of(wafer)))
     for from in 0..11 {
       for to in from + 2..=12 {
-        answer = Hours { from, to }.ask()
+        answer = ask(Hours { from, to })
         suspects = answer.at("suspects").items().map(suspect => suspect.at("name").text())
         for suggestion in answer.at("inspect_next").items() {
           journey = journeys[suggestion.at("wafer").text()]

@@ -1,6 +1,17 @@
 // A plain model of the factory. It runs forward and marks each wafer as things happen to it, where
 // the server works backward from records. It calls nothing in core/.
 
+// A lot that's none is the world outside the factory.
+pub type Event =
+  | moved(at: Int, wafer: Text, from: Text?, to: Text?)
+  | handled(at: Int, lot: Text, station: Text)
+  | inspected(at: Int, wafer: Text, result: Text)
+
+// A period of the day. An end that's none is open.
+pub data Hours { from: Int? = none, to: Int? = none }
+
+fn Hours.has(self, at: Int) -> Bool { (@from else at) <= at < (@to else at + 1) }
+
 // `ever_met` has its whole journey, and the other sets only what it met in the period.
 pub data ModelWafer {
   name: Text,
@@ -13,18 +24,33 @@ pub data ModelWafer {
   is_scratched: Bool = false,
 }
 
-pub fn ModelWafer.handle(edit self, station: Str, is_in_period: Bool) {
+fn ModelWafer.handle(edit self, station: Str, is_in_period: Bool) {
   @ever_met.add(station)
   if not is_in_period { return }
   @touched_by.add(station)
   @since_last_look.add(station)
 }
 
-pub fn ModelWafer.inspect(edit self, is_scratched: Bool) {
+fn ModelWafer.inspect(edit self, is_scratched: Bool) {
   if @is_scratched { return }
   @is_scratched = is_scratched
   if is_scratched { @blamed = @since_last_look } else { @cleared = @touched_by }
   @since_last_look = Set()
+}
+
+pub fn play(day: [Event], period: Hours) -> List<ModelWafer> {
+  var wafers = Map<Text, ModelWafer>()
+  for event in day {
+    match event {
+      :moved(_, name, _, to) => wafers.get_or_insert(name, ModelWafer { name }).lot = to
+      :handled(at, lot, station) => for _, edit wafer in wafers {
+        if wafer.lot == lot { wafer.handle(station, period.has(at)) }
+      }
+      :inspected(_, name, result) => wafers[name].inspect(result == "scratched")
+    }
+  }
+
+  wafers.values()
 }
 
 fn ModelWafer.is_clean_for(self, station: Str) -> Bool {
@@ -37,8 +63,20 @@ fn ModelWafer.is_uninspected_for(self, station: Str) -> Bool {
 
 pub data ModelSuspect { name: Text, points: Int, score: F64, counts: List<Int> }
 
-// The counts are of touched, damaged, clean, uninspected and implicated wafers.
-pub fn suspects(wafers: [ModelWafer], stations: [Str]) -> List<ModelSuspect> {
+// Here and below, the counts are of touched, damaged, clean, uninspected and implicated wafers.
+pub fn totals(wafers: [ModelWafer]) -> List<Int> {
+  touched = wafers.filter(wafer => wafer.touched_by.size > 0)
+  unharmed = touched.filter(wafer => not wafer.is_scratched)
+  [
+    touched.size,
+    touched.count(wafer => wafer.is_scratched),
+    unharmed.count(wafer => wafer.cleared.size > 0),
+    unharmed.count(wafer => wafer.cleared.size == 0),
+    touched.count(wafer => wafer.blamed.size > 0),
+  ]
+}
+
+pub fn suspects(wafers: [ModelWafer], stations: [Text]) -> List<ModelSuspect> {
   all_blaming = wafers.count(wafer => wafer.blamed.size > 0)
   all_clean = max(wafers.count(wafer => not wafer.is_scratched and wafer.cleared.size > 0), 1)
 

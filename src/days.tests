@@ -1,0 +1,69 @@
+// Draws a random day in a small factory, and reports it to a scene's server.
+import random
+import ./model { Event }
+import ./scenes { hour }
+
+pub const hours = 12
+pub const wafers: List<Text> = List.filled_by(16, i => "w{i}")
+pub const stations: List<Text> = ["P", "Q", "R", "S", "T", "U"]
+const lots: List<Text> = ["A", "B", "C", "D"]
+
+fn one_of(names: [Text], edit rng: random.Rng) -> Text { names[rng.below(names.size)] }
+
+// Any other lot, or out of the factory.
+fn destination(from: Text?, edit rng: random.Rng) -> Text? {
+  lot = one_of(lots, edit rng)
+  if from == lot { none } else { lot }
+}
+
+// Each hour has moves, handling and an inspection, all at the same moment.
+pub fn draw(edit rng: random.Rng) -> List<Event> {
+  var day = List<Event>(), places = Map<Text, Text?>()
+  for index, wafer in wafers {
+    places[wafer] = lots[index % lots.size]
+    day.push(:moved(0, wafer, none, places[wafer]))
+  }
+
+  for at in 0..hours {
+    for _ in 0..2 {
+      wafer = one_of(wafers, edit rng)
+      to = destination(places[wafer], edit rng)
+      day.push(:moved(at, wafer, places[wafer], to))
+      places[wafer] = to
+    }
+
+    day.push(:handled(at, one_of(lots, edit rng), one_of(stations, edit rng)))
+    result = if rng.below(5) < 2 { "scratched" } else { "clean" }
+    day.push(:inspected(at, one_of(wafers, edit rng), result))
+  }
+
+  day
+}
+
+fn send_move(at: Int, wafer: Str, from: Text?, to: Text?) {
+  expect "204" == match (from, to) {
+    (none, some(lot)) => scenes.arrive(at, lot, wafer)
+    (some(source), some(lot)) => scenes.move(at, source, lot, wafer)
+    (some(source), none) => scenes.depart(at, source, wafer)
+    (none, none) => panic("a move has a lot at one end")
+  }
+}
+
+// The handling and the inspections only reach the server at the end, shuffled.
+pub fn report(day: [Event], edit rng: random.Rng) {
+  var handlings = List<Text>(), inspections = List<Text>()
+  for event in day {
+    match event {
+      :moved(at, wafer, from, to) => send_move(at, wafer, from, to)
+      :handled(at, lot, station) =>
+        handlings.push(scenes.handling_record(hour(at), lot, "station", station))
+      :inspected(at, wafer, result) =>
+        inspections.push(scenes.inspection_record(hour(at), wafer, result))
+    }
+  }
+
+  rng.shuffle(edit handlings)
+  rng.shuffle(edit inspections)
+  expect scenes.post_batch("inspections", inspections).status() == 200
+  expect scenes.post_batch("handlings", handlings).status() == 200
+}

@@ -5,7 +5,8 @@ import ./scenes { hour }
 
 pub const hours = 12
 pub const wafers: List<Text> = List.filled_by(16, i => "w{i}")
-pub const stations: List<Text> = ["P", "Q", "R", "S", "T", "U"]
+const stations: List<Text> = ["P", "Q", "R", "S", "T", "U"]
+const carriers: List<Text> = ["P", "Q", "V"]  // Two share their names with stations.
 const lots: List<Text> = ["A", "B", "C", "D"]
 
 fn one_of(names: [Text], edit rng: random.Rng) -> Text { names[rng.below(names.size)] }
@@ -32,7 +33,11 @@ pub fn draw(edit rng: random.Rng) -> List<Event> {
       places[wafer] = to
     }
 
-    day.push(:handled(at, one_of(lots, edit rng), one_of(stations, edit rng)))
+    if rng.below(3) < 2 {
+      day.push(:handled(at, one_of(lots, edit rng), "carrier", one_of(carriers, edit rng)))
+    }
+
+    day.push(:handled(at, one_of(lots, edit rng), "station", one_of(stations, edit rng)))
     result = if rng.below(5) < 2 { "scratched" } else { "clean" }
     day.push(:inspected(at, one_of(wafers, edit rng), result))
   }
@@ -55,8 +60,8 @@ pub fn report(day: [Event], edit rng: random.Rng) {
   for event in day {
     match event {
       :moved(at, wafer, from, to) => send_move(at, wafer, from, to)
-      :handled(at, lot, station) =>
-        handlings.push(scenes.handling_record(hour(at), lot, "station", station))
+      :handled(at, lot, kind, name) =>
+        handlings.push(scenes.handling_record(hour(at), lot, kind, name))
       :inspected(at, wafer, result) =>
         inspections.push(scenes.inspection_record(hour(at), wafer, result))
     }

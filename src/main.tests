@@ -48,6 +48,13 @@ fn ask(period: Hours, limit: Int = 20) -> json.Doc {
   json.parse(admin().get("/suspects?from={from}&to={to}&limit={limit}").body)
 }
 
+fn equipment(node: json.Node) -> Text { "{node.at("kind").text()} {node.at("name").text()}" }
+
+fn journey(wafer: Str) -> List<Text> {
+  reply = json.parse(admin().get("/journey?wafer={wafer}").body)
+  reply.at("handlings").items().map(step => equipment(step))
+}
+
 fn counts(wafers: json.Node) -> List<Int> {
   ["touched", "damaged", "clean", "uninspected", "implicated"].map(name => wafers.at(name).int())
 }
@@ -55,10 +62,10 @@ fn counts(wafers: json.Node) -> List<Int> {
 fn check_answer(day: [Event], period: Hours, limit: Int) {
   answer = ask(period, limit)
   wafers = model.play(day, period)
-  ranked = model.suspects(wafers, days.stations)
+  ranked = model.suspects(wafers)
   expect counts(answer.at("wafers")) == model.totals(wafers)
   expect answer.at("suspect_count").int() == ranked.size
-  expect answer.at("suspects").items().map(each => each.at("name").text())
+  expect answer.at("suspects").items().map(each => equipment(each))
     == ranked.first_items(limit).map(each => each.name)
   for index, wanted in ranked.first_items(limit) {
     shown = answer.at("suspects").item(index)
@@ -66,7 +73,11 @@ fn check_answer(day: [Event], period: Hours, limit: Int) {
     expect (shown.at("score").float() - wanted.score).abs() < 1e-12
   }
 
-  expect scenes.suggested(answer) == model.to_inspect(wafers, ranked).first_items(limit)
+  suggested = answer.at("inspect_next").items().map(each => {
+    "{each.at("wafer").text()} in {each.at("lot").text()} tests {equipment(each.at("tests"))}"
+  })
+
+  expect suggested == model.to_inspect(wafers, ranked).first_items(limit)
 }
 
 test "the server agrees with a model that marks each wafer as it goes" {
@@ -75,6 +86,7 @@ test "the server agrees with a model that marks each wafer as it goes" {
     var rng = random.new(each(0..30))
     day = days.draw(edit rng)
     days.report(day, edit rng)
+    for wafer in model.play(day, Hours {}) { expect journey(wafer.name) == wafer.journey }
     for period in [Hours {}, Hours { from: 4 }, Hours { to: 7 }, Hours { from: 3, to: 9 }] {
       for limit in [20, 1 + rng.below(3)] { check_answer(day, period, limit) }
     }
@@ -91,15 +103,15 @@ test "in any period, a suggested wafer's journey has the suspect that it tests a
     var rng = random.new(each(30..40))
     day = days.draw(edit rng)
     days.report(day, edit rng)
-    journeys = Map.of(days.wafers, wafer => (wafer, scenes.journey_of(wafer)))
+    journeys = Map.of(days.wafers, wafer => (wafer, journey(wafer)))
     for from in 0..11 {
       for to in from + 2..=12 {
         answer = ask(Hours { from, to })
-        suspects = answer.at("suspects").items().map(suspect => suspect.at("name").text())
+        suspects = answer.at("suspects").items().map(suspect => equipment(suspect))
         for suggestion in answer.at("inspect_next").items() {
-          journey = journeys[suggestion.at("wafer").text()]
-          expect suspects[..2].filter(name => journey.words().has(name))
-            == [suggestion.at("tests").at("name").text()]
+          met = journeys[suggestion.at("wafer").text()]
+          expect suspects[..2].filter(suspect => met.has(suspect))
+            == [equipment(suggestion.at("tests"))]
         }
       }
     }

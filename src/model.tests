@@ -1,10 +1,12 @@
 // A plain model of the factory. It runs forward and marks each wafer as things happen to it, where
 // the server works backward from records. It calls nothing in core/.
+//
+// Equipment is written as its kind and its name, as in "carrier P", so carriers sort first.
 
 // A lot that's none is the world outside the factory.
 pub type Event =
   | moved(at: Int, wafer: Text, from: Text?, to: Text?)
-  | handled(at: Int, lot: Text, station: Text)
+  | handled(at: Int, lot: Text, kind: Text, name: Text)
   | inspected(at: Int, wafer: Text, result: Text)
 
 // A period of the day. An end that's none is open.
@@ -12,11 +14,11 @@ pub data Hours { from: Int? = none, to: Int? = none }
 
 fn Hours.has(self, at: Int) -> Bool { (@from else at) <= at < (@to else at + 1) }
 
-// `ever_met` has its whole journey, and the other sets only what it met in the period.
+// `journey` has all that it ever met, and the sets only what it met in the period.
 pub data ModelWafer {
   name: Text,
   lot: Text? = none,
-  ever_met: Set<Text> = Set(),
+  journey: List<Text> = [],
   touched_by: Set<Text> = Set(),
   since_last_look: Set<Text> = Set(),
   cleared: Set<Text> = Set(),
@@ -24,11 +26,11 @@ pub data ModelWafer {
   is_scratched: Bool = false,
 }
 
-fn ModelWafer.handle(edit self, station: Str, is_in_period: Bool) {
-  @ever_met.add(station)
+fn ModelWafer.handle(edit self, equipment: Str, is_in_period: Bool) {
+  @journey.push(equipment)
   if not is_in_period { return }
-  @touched_by.add(station)
-  @since_last_look.add(station)
+  @touched_by.add(equipment)
+  @since_last_look.add(equipment)
 }
 
 fn ModelWafer.inspect(edit self, is_scratched: Bool) {
@@ -43,8 +45,8 @@ pub fn play(day: [Event], period: Hours) -> List<ModelWafer> {
   for event in day {
     match event {
       :moved(_, name, _, to) => wafers.get_or_insert(name, ModelWafer { name }).lot = to
-      :handled(at, lot, station) => for _, edit wafer in wafers {
-        if wafer.lot == lot { wafer.handle(station, period.has(at)) }
+      :handled(at, lot, kind, name) => for _, edit wafer in wafers {
+        if wafer.lot == lot { wafer.handle("{kind} {name}", period.has(at)) }
       }
       :inspected(_, name, result) => wafers[name].inspect(result == "scratched")
     }
@@ -53,12 +55,12 @@ pub fn play(day: [Event], period: Hours) -> List<ModelWafer> {
   wafers.values()
 }
 
-fn ModelWafer.is_clean_for(self, station: Str) -> Bool {
-  not @is_scratched and @cleared.has(station)
+fn ModelWafer.is_clean_for(self, equipment: Str) -> Bool {
+  not @is_scratched and @cleared.has(equipment)
 }
 
-fn ModelWafer.is_uninspected_for(self, station: Str) -> Bool {
-  not @is_scratched and @touched_by.has(station) and not @cleared.has(station)
+fn ModelWafer.is_uninspected_for(self, equipment: Str) -> Bool {
+  not @is_scratched and @touched_by.has(equipment) and not @cleared.has(equipment)
 }
 
 pub data ModelSuspect { name: Text, points: Int, score: F64, counts: List<Int> }
@@ -76,12 +78,12 @@ pub fn totals(wafers: [ModelWafer]) -> List<Int> {
   ]
 }
 
-pub fn suspects(wafers: [ModelWafer], stations: [Text]) -> List<ModelSuspect> {
+pub fn suspects(wafers: [ModelWafer]) -> List<ModelSuspect> {
   all_blaming = wafers.count(wafer => wafer.blamed.size > 0)
   all_clean = max(wafers.count(wafer => not wafer.is_scratched and wafer.cleared.size > 0), 1)
 
   var found = List<ModelSuspect>()
-  for name in stations {
+  for name in Set.of(wafers.flat_map(wafer => wafer.journey)) {
     touched = wafers.filter(wafer => wafer.touched_by.has(name))
     damaged = touched.count(wafer => wafer.is_scratched)
     clean = touched.count(wafer => wafer.is_clean_for(name))
@@ -99,14 +101,14 @@ pub fn suspects(wafers: [ModelWafer], stations: [Text]) -> List<ModelSuspect> {
   found.sorted_by(each => (-each.points, -each.counts[4], each.name[..]))
 }
 
-// Each is written as "wafer in lot tests station".
+// Each is written as "wafer in lot tests equipment".
 pub fn to_inspect(wafers: [ModelWafer], ranked: [ModelSuspect]) -> List<Text> {
   if ranked.size < 2 { return [] }
   var lines = List<(Int, Int, Text)>()
   for side in 0..2 {
     (tested, other) = (ranked[side].name, ranked[1 - side].name)
     useful = wafers.filter(wafer => {
-      wafer.lot is not none and wafer.is_uninspected_for(tested) and not wafer.ever_met.has(other)
+      wafer.lot is not none and wafer.is_uninspected_for(tested) and not wafer.journey.has(other)
     })
 
     for turn, wafer in useful.sorted_by(each => (doubt(each, ranked[2..]), each.name[..])) {

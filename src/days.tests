@@ -1,7 +1,7 @@
 // Draws a random day in a small factory, and reports it to a scene's server.
 import random
 import ./model { Event }
-import ./scenes { hour }
+import ./scenes { admin, hour }
 
 pub const hours = 12
 pub const wafers: List<Text> = List.filled_by(16, i => "w{i}")
@@ -54,16 +54,70 @@ fn send_move(at: Int, wafer: Str, from: Text?, to: Text?) {
   }
 }
 
-// The handling and the inspections only reach the server at the end, shuffled.
+fn withdraw(event: Event) {
+  path = match event {
+    :moved(at, wafer, _, to) => "/moves?wafer={wafer}&at={hour(at)}&to={to else ""}"
+    :handled(at, lot, kind, name) => "/handlings?lot={lot}&at={hour(at)}&kind={kind}&name={name}"
+    :inspected(at, wafer, result) => "/inspections?wafer={wafer}&at={hour(at)}&result={result}"
+  }
+
+  expect admin().delete(path).status() == 204
+}
+
+// A report that didn't happen. For a move it's the wafer's next one, and for anything else it's the
+// same record with one part wrong.
+fn mistake_after(event: Event, edit rng: random.Rng) -> Event {
+  match event {
+    :moved(at, wafer, _, to) => :moved(at + rng.below(3), wafer, to, destination(to, edit rng))
+    :handled(at, lot, kind, name) => match rng.below(4) {
+      0 => :handled(rng.below(hours), lot, kind, name)
+      1 => :handled(at, one_of(lots, edit rng), kind, name)
+      2 => :handled(at, lot, if kind == "carrier" { "station" } else { "carrier" }, name)
+      else => :handled(at, lot, kind, one_of(stations, edit rng))
+    }
+    :inspected(at, wafer, result) => match rng.below(3) {
+      0 => :inspected(rng.below(hours), wafer, result)
+      1 => :inspected(at, one_of(wafers, edit rng), result)
+      else => :inspected(at, wafer, if result == "clean" { "scratched" } else { "clean" })
+    }
+  }
+}
+
+// Reports the day along with some mistakes, and withdraws those as late as it can. The handling and
+// the inspections only reach the server after all the moves, shuffled.
 pub fn report(day: [Event], edit rng: random.Rng) {
-  var handlings = List<Text>(), inspections = List<Text>()
+  var wrong_moves = Map<Text, Event>(), wrong_records = List<Event>()
   for event in day {
+    if event is :moved(at, wafer, from, to) {
+      if wrong_moves.swap_remove(wafer) is some(wrong) { withdraw(wrong) }
+      send_move(at, wafer, from, to)
+    }
+
+    if rng.below(3) > 0 { continue }
+    mistake = mistake_after(event, edit rng)
+    if mistake is :moved(at, wafer, from, to) {
+      send_move(at, wafer, from, to)
+      wrong_moves[wafer] = mistake
+    } else if not day.has(mistake) {
+      wrong_records.push_unique(mistake)
+    }
+  }
+
+  send_records(day + wrong_records, edit rng)
+  for mistake in wrong_moves.values() + wrong_records { withdraw(mistake) }
+}
+
+fn send_records(events: [Event], edit rng: random.Rng) {
+  var handlings = List<Text>(), inspections = List<Text>()
+  for event in events {
     match event {
-      :moved(at, wafer, from, to) => send_move(at, wafer, from, to)
-      :handled(at, lot, kind, name) =>
+      :moved(_, _, _, _) => {}
+      :handled(at, lot, kind, name) => {
         handlings.push(scenes.handling_record(hour(at), lot, kind, name))
-      :inspected(at, wafer, result) =>
+      }
+      :inspected(at, wafer, result) => {
         inspections.push(scenes.inspection_record(hour(at), wafer, result))
+      }
     }
   }
 

@@ -45,7 +45,7 @@ pub fn draw(edit rng: random.Rng) -> List<Event> {
   day
 }
 
-fn send_move(at: Int, wafer: Str, from: Text?, to: Text?) {
+pub fn send_move(at: Int, wafer: Str, from: Text?, to: Text?) {
   expect "204" == match (from, to) {
     (none, some(lot)) => scenes.arrive(at, lot, wafer)
     (some(source), some(lot)) => scenes.move(at, source, lot, wafer)

@@ -1,0 +1,162 @@
+import json
+import keys { KeyChecks }
+import time
+import server/db
+import server/scenarios
+import server/test_db
+import ./core/handling { Kind }
+import ./core/lineage { Moves }
+import ./days
+import ./scenes { admin, arrive, handle, hour, inspect, move, with_server }
+
+with scenarios
+with Keys, KeyChecks = scenes.test_keys()
+
+fn moment(at: Int) -> Moment { time.parse(hour(at)) else panic("an hour is a valid time") }
+
+// ## Looking through whole journeys
+
+type History = List<(Int, Text?)>
+
+// Every way to make one to four moves in hours 1 to 3, among lots A and B and the world outside.
+fn all_histories() -> List<History> {
+  places: List<Text?> = ["A", "B", none]
+  var all = List<History>(), longest: List<History> = [[]]
+  for _ in 0..4 {
+    var longer = List<History>()
+    for history in longest {
+      (since, lot) = history.last() else (1, none)
+      for at in since..=3 {
+        for place in places.filter(place => place != lot) { longer.push(history + [(at, place)]) }
+      }
+    }
+
+    all.extend(longer)
+    longest = longer
+  }
+
+  all
+}
+
+fn report_history(wafer: Str, history: History) -> Moves {
+  var moves = List<Move>()
+  for (at, to) in history {
+    days.send_move(at, wafer, moves.last()?.lot, to)
+    moves.push(Move { at: moment(at), lot: to })
+  }
+
+  moves
+}
+
+// There's a piece of equipment for every way to handle A and B in hours 0 to 3. A station handles
+// them just when the carrier of the same name doesn't.
+fn all_handling() -> List<Handling> {
+  var records = List<Handling>()
+  for pattern in 0..128 {
+    for slot in 0..8 {
+      kind: Kind = if ((pattern >> slot) & 1) == 1 { :carrier } else { :station }
+      records.push(Handling {
+        lot: if slot < 4 { "A" } else { "B" },
+        at: moment(slot % 4),
+        equipment: Equipment { kind, name: "{pattern}" },
+      })
+    }
+  }
+
+  records
+}
+
+test "the lookup in SQL agrees with the proved journey, for every small history" {
+  set_time_limit(120s)
+  with_server(() => {
+    records = all_handling()
+    log = HandlingLog.of(records)
+    var wafers = List<Text>(), met = Map<Equipment, Set<Text>>()
+    for index, history in all_histories() {
+      wafer = "w{index}"
+      moves = report_history(wafer, history)
+      for record in log.journey(moves) { met.get_or_insert(record.equipment, Set()).add(wafer) }
+      wafers.push(wafer)
+    }
+
+    report = records.map(each => {
+      scenes.handling_record("{each.at}", each.lot, each.equipment.kind.name, each.equipment.name)
+    })
+
+    expect scenes.post_batch("handlings", report).int_at("added") == records.size
+    expect wafers.size == 350 and met.size == 252  // Four carriers handle nothing after hour 0.
+    with db.Pool = db.new_pool(), db.Db = test_db.of_scene() {
+      for equipment in Set.of(records.map(each => each.equipment)) {
+        found = db.snapshot(tx => that_ever_met(edit tx, equipment, wafers.map(each => each[..])))
+        expect Set.of(found) == (met.get(equipment) else Set())
+      }
+    }
+  })
+}
+
+fn fill(lot: Str, size: Int) {
+  for batch in List.filled_by(size, i => "{lot}{i.zero_pad(4)}").chunks(1000) {
+    expect arrive(0, lot, batch.join(" ")) == "204"
+  }
+}
+
+test "every wafer is looked up, even if that takes several batches" {
+  set_time_limit(120s)
+  with_server(() => {
+    expect arrive(0, "D", "damaged") == "204"
+    fill("A", 1001)
+    fill("B", 2500)
+    for lot in ["D", "A"] { handle(1, lot, "carrier", "FOUP") }
+    for lot in ["D", "B"] { handle(1, lot, "station", "CMP") }
+    inspect(2, "scratched", "damaged")
+
+    // After the period, each lot meets the other suspect. Three wafers have left by then.
+    expect move(5, "A", "C", "A0500") == "204" and move(5, "B", "C", "B1500 B2400") == "204"
+    path = "/suspects?to={hour(4)}&limit=10000"
+    expect admin().get(path).int_at("inspect_next.size") == 3501
+    handle(6, "A", "station", "CMP")
+    handle(6, "B", "carrier", "FOUP")
+    expect scenes.suggested(json.parse(admin().get(path).body))
+      == ["A0500 in C tests FOUP", "B1500 in C tests CMP", "B2400 in C tests CMP"]
+  })
+}
+
+// ## Periods
+
+test "nothing outside a period counts toward its limit" {
+  with_server(() => {
+    expect arrive(0, "A", "a") == "204" and arrive(0, "B", "b1 b2") == "204"
+    for at in [1, 2, 4, 5] {
+      for lot in ["A", "B"] { handle(at, lot, "station", "ETCH") }
+    }
+
+    handle(3, "A", "station", "ETCH")
+    inspect(3, "clean", "a b1 b2")
+    with db.Pool = db.new_pool(), db.Db = test_db.of_scene() {
+      period = Period { from: moment(3), to: moment(4) }
+      loaded = db.snapshot(tx => load(edit tx, period, 1))
+      expect [loaded.handlings.size, loaded.moves.size, loaded.inspections.size] == [1, 1, 1]
+    }
+  })
+}
+
+test "times that are a microsecond apart stay apart" {
+  with_server(() => {
+    expect arrive(0, "A", "w") == "204"
+    split = `{"at":"2027-02-28T01:00:00.000004Z","from":"A","to":"B","wafers":["w"]}`
+    expect admin().post("/moves", split).status() == 204
+    times = List.filled_by(6, n => "2027-02-28T01:00:00.00000{n}Z")
+    report = List.filled_by(6, n => scenes.handling_record(times[n], "A", "station", "S{n}"))
+    expect scenes.post_batch("handlings", report).status() == 200
+    expect scenes.journey_of("w") == "S0 S1 S2 S3"
+
+    looks = [(0, "clean"), (2, "scratched")].map(
+      ((n, result)) => scenes.inspection_record(times[n], "w", result)
+    )
+    expect scenes.post_batch("inspections", looks).status() == 200
+    for (query, names) in [("", "S1 S2"), ("from={times[2]}", "S2"), ("to={times[2]}", "S1")] {
+      suspects = json.parse(admin().get("/suspects?{query}").body)
+      expect suspects.at("suspects").items().map(each => each.at("name").text()).join(" ") == names
+    }
+  })
+}

@@ -225,3 +225,24 @@ test "a period's ranking and its suggestions see the same reports" {
     expect answers.all(each => each == ["b in B tests FOUP"] or each == ["c in C tests CMP"])
   })
 }
+
+test "whatever fails, an analysis gives the right answer or none, and later ones get their turns" {
+  set_time_limit(5m)
+  with_server(() => {
+    expect arrive(0, "A", "a") == "204" and arrive(0, "B", "b") == "204"
+    expect arrive(0, "C", "c") == "204"
+    for lot in ["A", "B"] { handle(1, lot, "carrier", "FOUP") }
+    for (at, lot) in [(2, "A"), (2, "C"), (9, "B")] { handle(at, lot, "station", "CMP") }
+    inspect(3, "scratched", "a")
+    path = "/suspects?to={hour(4)}"
+    right = admin().get(path).body
+    expect scenes.suggested(json.parse(right)) == ["c in C tests CMP"]
+
+    replies = simulate(() => tasks.map_index(analyses_at_once, _ => admin().get(path)))
+    for reply in replies {
+      if reply.end is :status(status) and status < 500 { expect reply.body == right }
+    }
+
+    expect admin().get(path).body == right
+  })
+}

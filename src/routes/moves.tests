@@ -65,6 +65,15 @@ test "when several splits want one wafer at once, only one gets it" {
   })
 }
 
+test "when one wafer arrives in several lots at once, only one gets it" {
+  with_server(() => {
+    outcomes = simulate(only: [], () => tasks.map_index(3, i => arrive(1, "L{i}", "w{i} wanted")))
+    refused = "409 already_in_a_lot wafers[1]"
+    expect outcomes.sorted() == ["204", refused, refused]
+    expect test_db.rows("select wafer from move").size == 2
+  })
+}
+
 test "a retry doesn't move a wafer twice, even if a reply is lost" {
   with_server(() => {
     client = admin().with_header("idempotency-key", "k")

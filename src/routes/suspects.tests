@@ -246,3 +246,23 @@ test "whatever fails, an analysis gives the right answer or none, and later ones
     expect admin().get(path).body == right
   })
 }
+
+test "an analysis gives up after a minute in the queue, or after two in all" {
+  set_time_limit(120s)
+  with_server(() => {
+    scratch_in_a_mixed_lot()
+
+    // These leave a connection open for each turn, since a new one would give up much sooner.
+    before = tasks.map_index(analyses_at_once, _ => suspects(""))[0]
+    scenarios.set_peer("sql", :stall)
+    ends = tasks.map_index(analyses_at_once + 1, _ => {
+      began = Clock.monotonic()
+      status = admin().with_timeout(5m).get("/suspects").status()
+      (status, (Clock.monotonic() - began).seconds())
+    })
+
+    expect ends.sorted() == [(503, 60), (504, 120), (504, 120)]
+    scenarios.set_peer("sql", :ok)
+    expect suspects("") == before
+  })
+}

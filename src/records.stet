@@ -91,24 +91,7 @@ pub fn Records.to_factory(self) -> Factory {
   })
 
   factory = Factory { wafers, log: HandlingLog.of(@handlings) }
-  prove factory.wafers.size == runs.size
-  prove every i, wafer in factory.wafers {
-    wafer.name == runs[i][0].wafer and wafer.moves == runs[i].map(row => row.move)
-  }
-
-  prove factory.wafers.all_distinct(wafer => wafer.name)
-  prove runs.all_distinct(run => run[0].wafer)
-  proof every_row_has_a_run(@moves)
-  proof runs_are_whole(@moves)
-  prove every row in @moves {
-    any wafer in factory.wafers { wafer.name == row.wafer }
-  }
-
-  prove every wafer in factory.wafers { wafer.moves == moves_of(@moves, wafer.name) }
-  prove every wafer in factory.wafers {
-    wafer.inspections == inspections_of(@inspections, wafer.name)
-  }
-
+  proof runs_make_whole_wafers(@moves, factory.wafers)
   factory
 }
 

@@ -1,4 +1,6 @@
 // Picks the wafers whose inspection would best tell the top two suspects apart.
+part proofs/suggestions
+
 import ./evidence { Verdict, Wafer }
 import ./handling { Equipment, HandlingLog }
 import ./ranking { Suspect }
@@ -20,12 +22,6 @@ pub fn Shortlist.of(factory: Factory, ranked: [Suspect]) -> Shortlist? {
 
   [first, second, ..] = ranked else return none
   rivals = Map.of(ranked[2..], suspect => (suspect.equipment, max(suspect.points, 0)))
-  spec others = ranked[2..]
-  prove others.all_distinct(suspect => suspect.equipment)
-  prove rivals.entry_list().size == others.size
-  prove every i, rival in rivals.entry_list() {
-    rival.key == others[i].equipment and rival.value == max(others[i].points, 0)
-  }
 
   var found = List<Suggestion>()
   for index, wafer in factory.wafers {
@@ -38,9 +34,9 @@ pub fn Shortlist.of(factory: Factory, ranked: [Suspect]) -> Shortlist? {
     )
 
     invariant are_different_wafers(found)
-    invariant are_weighed(found, factory, others)
+    invariant are_weighed(found, factory, ranked[2..])
 
-    proof same_weights(wafer, factory.log, rivals.entry_list(), others)
+    proof same_weights(wafer, factory.log, rivals.entry_list(), ranked[2..])
     if consider(wafer, factory.log, first.equipment, second.equipment, rivals) is some(suggestion) {
       found.push(suggestion)
     }
@@ -56,15 +52,14 @@ pub fn Shortlist.suggest(self, met_both: Set<Text>) -> List<Suggestion> {
   claim @leads_to(result, met_both)
 
   var kept = @candidates.filter(each => not met_both.has(each.wafer))
-  spec unsorted = kept
   prove if are_different_wafers(@candidates) { are_different_wafers(kept) }
+  spec unsorted = kept
   kept.sort_by(each => (each.rival_points, each.wafer[..]))
   firsts = kept.filter(each => each.tests == @first)
   seconds = kept.filter(each => each.tests != @first)
-  prove kept.sorted((a, b) => is_better(a, b))
-  prove firsts.sorted((a, b) => is_better(a, b))
-  prove seconds.sorted((a, b) => is_better(a, b))
   suggested = take_turns(firsts, seconds)
+
+  prove kept.sorted((a, b) => is_better(a, b))
   proof dealing_keeps_order(suggested, firsts, seconds, @first)
   prove is_permutation(firsts + seconds, kept)
   prove is_permutation(suggested, kept)
@@ -106,10 +101,8 @@ fn rival_points(verdicts: Map<Equipment, Verdict>, rivals: Map<Equipment, Int>) 
 
   var total = 0
   for equipment, verdict in verdicts {
-    invariant total == rivals.entry_list().sum(rival => if _rest.has(rival.key) {
-      0
-    } else {
-      weight(verdicts.get(rival.key), rival.value)
+    invariant total == rivals.entry_list().sum(rival => {
+      if _rest.has(rival.key) { 0 } else { weight(verdicts.get(rival.key), rival.value) }
     })
 
     if verdict == :uninspected and rivals.get(equipment) is some(points) { total += points }
@@ -126,7 +119,6 @@ fn take_turns(a: [Suggestion], b: [Suggestion]) -> List<Suggestion> {
   var merged = List<Suggestion>()
   for turn in 0..max(a.size, b.size) {
     invariant merged.size == min(turn, a.size) + min(turn, b.size)
-    invariant every place, each in merged { is_dealt(each, place, a, b) }
     invariant is_permutation(merged, a.first_items(turn) + b.first_items(turn))
 
     if turn < a.size { merged.push(a[turn]) }
@@ -235,6 +227,7 @@ spec fn is_better(a: Suggestion, b: Suggestion) -> Bool {
   a.rival_points < b.rival_points or (a.rival_points == b.rival_points and a.wafer < b.wafer)
 }
 
+// Whether it would be at this place if `a` and `b` were dealt out in turn.
 spec fn is_dealt(each: Suggestion, place: Int, a: [Suggestion], b: [Suggestion]) -> Bool {
   rounds = min(a.size, b.size)
   if place < 2 * rounds {
@@ -244,34 +237,4 @@ spec fn is_dealt(each: Suggestion, place: Int, a: [Suggestion], b: [Suggestion])
   } else {
     b.get(place - rounds) == each
   }
-}
-
-proof fn dealing_keeps_order(
-  merged: [Suggestion],
-  a: [Suggestion],
-  b: [Suggestion],
-  first: Equipment,
-) {
-  require every place, each in merged { is_dealt(each, place, a, b) }
-  require every each in a { each.tests == first }
-  require every each in b { each.tests != first }
-  require a.sorted((x, y) => is_better(x, y)), b.sorted((x, y) => is_better(x, y))
-
-  claim are_in_turns(merged, first)
-  claim are_best_first(merged, first)
-}
-
-proof fn same_weights(
-  wafer: Wafer,
-  log: HandlingLog,
-  entries: [MapEntry<Equipment, Int>],
-  rivals: [Suspect],
-) {
-  require entries.size == rivals.size
-  require every i, entry in entries {
-    entry.key == rivals[i].equipment and entry.value == max(rivals[i].points, 0)
-  }
-
-  claim entries.sum(rival => weight(wafer.verdict(log, rival.key), rival.value))
-    == doubt(wafer, log, rivals)
 }

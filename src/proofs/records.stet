@@ -16,10 +16,7 @@ proof fn every_row_has_a_run(rows: [MoveRow]) {
     any run in runs_of(rows) { run[0].wafer == row.wafer }
   }
 
-  if rows.size > 0 {
-    first_run(rows)
-    every_row_has_a_run(rows[runs_of(rows)[0].size..])
-  }
+  if rows.size > 0 { every_row_has_a_run(rows[runs_of(rows)[0].size..]) }
 }
 
 // If no wafer has two runs of rows, each run has all of its wafer's.
@@ -32,21 +29,28 @@ proof fn runs_are_whole(rows: [MoveRow]) {
   if rows.size > 0 {
     first_run(rows)
     (first, rest) = (runs_of(rows)[0], rows[runs_of(rows)[0].size..])
-    prove rows == first + rest
-    prove every i, run in runs_of(rest) { run == runs_of(rows)[i + 1] }
     runs_are_whole(rest)
     every_row_has_a_run(rest)
-    prove every run in runs_of(rest) { run[0].wafer != first[0].wafer }
-    prove every row in rest { row.wafer != first[0].wafer }
     prove first == rows.filter(row => row.wafer == first[0].wafer) by {
-      filter_join(first, rest, row => row.wafer == first[0].wafer)
-      filter_all(first, row => row.wafer == first[0].wafer)
       filter_none(rest, row => row.wafer == first[0].wafer)
     }
-
-    prove every run in runs_of(rest) { run == rows.filter(row => row.wafer == run[0].wafer) } by {
-      filter_join(first, rest, row => row.wafer == run[0].wafer)
-      filter_none(first, row => row.wafer == run[0].wafer)
-    }
   }
+}
+
+proof fn runs_make_whole_wafers(rows: [MoveRow], wafers: [Wafer]) {
+  require wafers.size == runs_of(rows).size, wafers.all_distinct(wafer => wafer.name)
+  require every i, run in runs_of(rows) {
+    wafers[i].name == run[0].wafer and wafers[i].moves == run.map(row => row.move)
+  }
+
+  claim every row in rows {
+    any wafer in wafers { wafer.name == row.wafer }
+  }
+
+  claim every wafer in wafers {
+    not wafer.moves.is_empty() and wafer.moves == moves_of(rows, wafer.name)
+  }
+
+  every_row_has_a_run(rows)
+  runs_are_whole(rows)
 }

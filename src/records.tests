@@ -94,6 +94,18 @@ test "the lookup in SQL agrees with the proved journey, for every small history"
   })
 }
 
+test "the next record in the index isn't taken for the one that's wanted" {
+  with_server(() => {
+    expect arrive(0, "A", "w") == "204" and arrive(0, "B", "other") == "204"
+    (lot, kind, name) = each(("A", "station", "X"), ("A", "carrier", "Y"), ("B", "carrier", "X"))
+    handle(1, lot, kind, name)
+    with db.Pool = db.new_pool(), db.Db = test_db.of_scene() {
+      wanted = Equipment { kind: :carrier, name: "X" }
+      expect db.snapshot(tx => that_ever_met(edit tx, wanted, ["w"])).is_empty()
+    }
+  })
+}
+
 fn fill(lot: Str, size: Int) {
   for batch in List.filled_by(size, i => "{lot}{i.zero_pad(4)}").chunks(1000) {
     expect arrive(0, lot, batch.join(" ")) == "204"

@@ -1,7 +1,11 @@
 # Notes
 
 ## Open questions
-None.
+- Should a move be refused if the wafer has already made the same one at the same moment? Say that
+  it goes from A to B and back, both with one timestamp, and the first report is then sent again
+  with no `idempotency-key`. That looks just like a third move, so it's accepted, which breaks rule 7.
+  With a key, or a later time on the move back, the rule holds. Refusing it would also refuse a real
+  third move, so it's accepted for now.
 
 ## Rules that must always hold
 1. A wafer inherits the handling that happened to a lot while it belonged to that lot, and no other.

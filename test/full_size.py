@@ -1,45 +1,14 @@
 #!/usr/bin/env python3
 """Runs the built server on a factory as large as one analysis allows, with one bad carrier."""
-import json
-import os
 import random
-import subprocess
-import time
-import urllib.error
-import urllib.request
 from collections import Counter
 from concurrent.futures import ThreadPoolExecutor
-from datetime import datetime, timedelta, timezone
 
-TOKEN = "a token for the full-size test"
+from serving import at, call, running_server, timed
+
 LOTS, WAFERS_PER_LOT, STEPS = 1000, 25, 500  # Each step has a carrier and a station.
 BATCH = 10_000
 BAD_CARRIER, BAD_STEPS = "C7", range(200, 220)
-
-
-def call(method, path, body=None, status=200):
-    data = None if body is None else json.dumps(body, ensure_ascii=False).encode()
-    headers = {"authorization": f"Bearer {TOKEN}", "content-type": "application/json"}
-    request = urllib.request.Request(os.environ["URL"] + path, data, headers, method=method)
-    try:
-        reply = urllib.request.urlopen(request, timeout=300)
-    except urllib.error.HTTPError as refusal:
-        reply = refusal
-    text = reply.read()
-    assert reply.status == status, (method, path, reply.status, text[:300])
-    return json.loads(text) if text else None
-
-
-def timed(label, work):
-    began = time.monotonic()
-    result = work()
-    print(f"{label}: {time.monotonic() - began:.1f} s", flush=True)
-    return result
-
-
-def at(step):
-    moment = datetime(2020, 1, 1, tzinfo=timezone.utc) + timedelta(hours=step)
-    return moment.strftime("%Y-%m-%dT%H:%M:%SZ")
 
 
 def send(name, records):
@@ -140,20 +109,8 @@ def send_the_longest_reports():
     send("inspections", [{"wafer": w, "at": t, "result": "clean"} for w in wafers for t in times])
 
 
-def wait_for(server):
-    for _ in range(600):
-        assert server.poll() is None, "the server stopped"
-        try:
-            return urllib.request.urlopen(os.environ["URL"] + "/healthz")
-        except OSError:
-            time.sleep(0.1)
-    raise TimeoutError("the server didn't start")
-
-
 def main():
-    server = subprocess.Popen([os.environ["PROGRAM"]], env={**os.environ, "ADMIN_TOKEN": TOKEN})
-    try:
-        wait_for(server)
+    with running_server():
         met, seen = timed("the whole history", run_factory)
         answer = timed("the analysis", lambda: call("GET", "/suspects?limit=10000"))
         check_answer(answer, met, seen)
@@ -164,9 +121,6 @@ def main():
         assert call("GET", "/suspects", status=422)["code"] == "period_too_long"
         check_period(BAD_STEPS, met)
         check_period(range(150, 300), met)  # It has thousands of wafers to look up.
-    finally:
-        server.terminate()
-        server.wait()
 
 
 main()

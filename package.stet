@@ -8,3 +8,6 @@ limits src/main.stet
   // One file says which rows a statement can reach. Plain SQL can reach any (stet doc POSTGRES).
   only src/access may use server/tables
   nobody may use db.unchecked
+
+  // Reports that add the same rows in different orders would deadlock, so one function orders them.
+  only src/routes/reports may use db.Tx.insert_all, db.Tx.insert_all_new, db.Tx.insert_all_new_and_count

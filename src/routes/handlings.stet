@@ -34,7 +34,13 @@ fn record_handlings(recorder: Recorder, edit tx: Tx, report: NewHandlings) -> Re
   }
 
   rows = report.handlings.map(new => new.to_handling())
-  added = tx.insert_all(access.handlings_for(recorder), rows, on_conflict: "do nothing")
+  added = reports.add_rows(
+    edit tx,
+    access.handlings_for(recorder),
+    rows,
+    row => (row.lot[..], row.at, Int(row.equipment.kind), row.equipment.name[..]),
+    on_conflict: "do nothing",
+  )
   Receipt { added, repeated: rows.size - added }
 }
 

@@ -32,7 +32,13 @@ fn record_inspections(recorder: Recorder, edit tx: Tx, report: NewInspections) -
     }
   }
 
-  added = tx.insert_all(access.inspections_for(recorder), rows, on_conflict: "do nothing")
+  added = reports.add_rows(
+    edit tx,
+    access.inspections_for(recorder),
+    rows,
+    row => (row.wafer[..], row.at, Int(row.result)),
+    on_conflict: "do nothing",
+  )
   Receipt { added, repeated: rows.size - added }
 }
 

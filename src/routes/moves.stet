@@ -78,7 +78,7 @@ fn move_wafers(recorder: Recorder, edit tx: Tx, wafers: [Name], source: Text?, m
     rows.push(SavedMove { wafer, step: (previous?.step else 0) + 1, move })
   }
 
-  _ = tx.insert_all(access.moves_for(recorder), rows)
+  _ = reports.add_rows(edit tx, access.moves_for(recorder), rows, row => row.wafer[..])
 }
 
 fn latest_moves(edit tx: Tx, wafers: [Name]) -> Map<Text, SavedMove> {

@@ -1,6 +1,8 @@
 // What the routes that take reports from the factory have in common.
 import error
 import json { Json }
+import sql
+import server/db { Tx }
 import server/http
 
 pub type Batch<T> = List<T> where it.size <= 10_000, "can have at most 10000 records"
@@ -23,4 +25,17 @@ pub fn check_time(at: Moment, field: Str) {
       field,
     )
   }
+}
+
+// Returns how many were added. Reports that add the same rows in different orders would deadlock,
+// so they go in order of `key`, which has to tell any two different rows apart.
+pub fn add_rows<T: sql.Named, R: sql.Row, K: Ordered>(
+  edit tx: Tx,
+  table: sql.Writable<T, sql.Everyone>,
+  take rows: List<R>,
+  key: fn(R) -> K,
+  on_conflict: sql.Conflict<T, sql.Everyone>? = none,
+) -> Int {
+  rows.sort_by(key)
+  tx.insert_all(table, rows, on_conflict)
 }

@@ -152,6 +152,20 @@ test "nothing outside a period counts toward its limit" {
   })
 }
 
+test "wafers that used a lot before or after a period don't get it refused" {
+  with_server(() => {
+    expect arrive(0, "REWORK", "early") == "204" and move(2, "REWORK", "A", "early") == "204"
+    expect arrive(3, "REWORK", "w") == "204" and arrive(5, "REWORK", "late") == "204"
+    handle(3, "REWORK", "station", "ETCH")
+    inspect(6, "clean", "early w late")
+    with db.Pool = db.new_pool(), db.Db = test_db.of_scene() {
+      period = Period { from: moment(3), to: moment(4) }
+      factory = db.snapshot(tx => load(edit tx, period, 1)).to_factory()
+      expect factory.wafers.map(wafer => wafer.name) == ["w"]
+    }
+  })
+}
+
 test "times that are a microsecond apart stay apart" {
   with_server(() => {
     expect arrive(0, "A", "w") == "204"

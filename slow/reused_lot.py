@@ -1,0 +1,42 @@
+#!/usr/bin/env python3
+"""Asks small questions about a rework lot that a year's wafers have passed through, one at a time.
+
+It needs psql and an empty database, and takes a few minutes. After `stet build`, run:
+
+    PROGRAM=tmp/main PORT=8080 URL=http://127.0.0.1:8080 DATA=$(mktemp -d) \\
+      kit/bin/with-database slow/reused_lot.py
+"""
+import os
+import subprocess
+import sys
+from pathlib import Path
+
+sys.path.append(str(Path(__file__).resolve().parent.parent / "test"))
+from serving import at, call, running_server, timed
+
+WAFERS = 510_000
+
+# Wafer n is in the lot for minute n, and is handled 20 times.
+HISTORY = f"""
+    create temporary view minute as
+      select n, timestamptz '{at(0)}' + n * interval '1 minute' as at
+      from generate_series(0, {WAFERS - 1}) n;
+    insert into move select 'W' || n, 1, at, 'REWORK' from minute;
+    insert into move select 'W' || n, 2, at + interval '1 minute', null from minute;
+    insert into inspection select 'W' || n, at + interval '1 minute', 'clean' from minute;
+    insert into handling select 'REWORK', at + step * interval '3 seconds', 'station', 'S' || step
+      from minute, generate_series(0, 19) step;
+    analyze move, handling, inspection
+"""
+
+
+def main():
+    with running_server():
+        subprocess.run(["psql", os.environ["DATABASE_URL"], "-qc", HISTORY], check=True)
+        for hour in (0, 4000, 8000):
+            path = f"/suspects?from={at(hour)}&to={at(hour + 1)}"
+            counts = timed(f"hour {hour}", lambda: call("GET", path))["wafers"]
+            assert counts["touched"] == counts["clean"] == 60, counts
+
+
+main()

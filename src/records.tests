@@ -166,6 +166,37 @@ test "wafers that used a lot before or after a period don't get it refused" {
   })
 }
 
+fn lot_at(history: History, at: Int) -> Text? {
+  (_, lot) = try history.last_where(((since, _)) => since <= at)
+  lot
+}
+
+test "a period loads just the wafers that were then in its lots, for every small history" {
+  set_time_limit(120s)
+  with_server(() => {
+    var histories = Map<Text, History>()
+    for index, history in all_histories() { histories["w{index}"] = history }
+    for wafer, history in histories { _ = report_history(wafer, history) }
+    inspect(5, "clean", histories.keys().join(" "))
+    for at in 0..5 { handle(at, "A", "station", "ETCH") }
+
+    ends: List<Int?> = [none, 1, 2, 3, 4]
+    with db.Pool = db.new_pool(), db.Db = test_db.of_scene() {
+      for from in ends {
+        for to in ends {
+          hours = [0, 1, 2, 3, 4].filter(at => (from else 0) <= at < (to else 5))
+          present = histories.filter((_, history) => hours.any(at => lot_at(history, at) == "A"))
+          period = Period { from: from.map(at => moment(at)), to: to.map(at => moment(at)) }
+          loaded = db.snapshot(tx => load(edit tx, period, 10_000))
+          expect loaded.inspections.map(row => row.wafer).sorted() == present.keys().sorted()
+          expect loaded.to_factory().wafers.map(wafer => (wafer.name, wafer.moves.size)).sorted()
+            == present.map((wafer, history) => (wafer, history.size)).sorted()
+        }
+      }
+    }
+  })
+}
+
 test "times that are a microsecond apart stay apart" {
   with_server(() => {
     expect arrive(0, "A", "w") == "204"

@@ -27,8 +27,8 @@ pub type Records {
   inspections: List<InspectionRow>,
 }
 
-// Reads the period's handling, and the whole history of each wafer that has been in one of those
-// lots. An inspection often comes long after the handling that it speaks of.
+// Reads the period's handling, and the whole history of each wafer that was in one of those lots
+// during the period. An inspection often comes long after the handling that it speaks of.
 //
 // It fails if a table has more than `most_rows` to give, since a ranking of just some of them could
 // name the wrong suspect.
@@ -40,19 +40,24 @@ pub fn load(edit tx: Tx, period: Period, most_rows: Size) -> Records {
   handlings = tx.all<Handling>("select * from {handled} limit {most_rows + 1}")
   check_size(handlings.size, most_rows)
 
+  // A lot can be refilled for years, so its other wafers mustn't count toward the limit.
+  var joined = access.moves().where("""
+    move.lot in (select handling.lot from {handled}) and not exists (
+      select 1 from {access.moves()} next
+      where next.wafer = move.wafer and next.step = move.step + 1
+        and next.at <= greatest(move.at, {period.from}))
+    """)
+  if period.to is some(to) { joined = joined.where("at < {to}") }
+
   moves = tx.all<MoveRow>("""
-    select * from {access.moves()} where move.wafer in (
-      select member.wafer from {access.moves()} member
-      where member.lot in (select handling.lot from {handled}))
+    select * from {access.moves()} where move.wafer in (select member.wafer from {joined} member)
     order by move.wafer, move.step limit {most_rows + 1}
     """)
   check_size(moves.size, most_rows)
 
   inspections = tx.all<InspectionRow>("""
-    select * from {access.inspections()} where inspection.wafer in (
-      select member.wafer from {access.moves()} member
-      where member.lot in (select handling.lot from {handled}))
-    limit {most_rows + 1}
+    select * from {access.inspections()}
+    where inspection.wafer in (select member.wafer from {joined} member) limit {most_rows + 1}
     """)
   check_size(inspections.size, most_rows)
 

@@ -8,7 +8,7 @@ import ./access
 import ./core/evidence { Wafer }
 import ./core/findings { Inspection }
 import ./core/handling { Equipment, Handling, HandlingLog }
-import ./core/lineage { Move }
+import ./core/lineage { Move, Moves }
 import ./core/tally { Factory }
 
 // It includes `from`, and not `to`. An end that's none is open.
@@ -98,6 +98,15 @@ pub fn Records.to_factory(self) -> Factory {
   factory = Factory { wafers, log: HandlingLog.of(@handlings) }
   proof runs_make_whole_wafers(@moves, factory.wafers)
   factory
+}
+
+// Reads the handling that a wafer with these moves inherited.
+pub fn inherited(edit tx: Tx, moves: Moves) -> List<Handling> {
+  lots = moves.filter_map(move => move.lot)
+  tx.all<Handling>("""
+    select * from {access.handlings()}
+    where lot = any({lots}) and at >= {moves[0].at} order by at, kind, name
+    """)
 }
 
 // Returns those of the wafers that have this equipment anywhere in their journeys.

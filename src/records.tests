@@ -38,6 +38,8 @@ fn all_histories() -> List<History> {
   all
 }
 
+fn to_moves(history: History) -> Moves { history.map(((at, lot)) => Move { at: moment(at), lot }) }
+
 fn report_history(wafer: Str, history: History) -> Moves {
   var moves = List<Move>()
   for (at, to) in history {
@@ -66,6 +68,14 @@ fn all_handling() -> List<Handling> {
   records
 }
 
+fn report_handling(records: [Handling]) {
+  report = records.map(each => {
+    scenes.handling_record("{each.at}", each.lot, each.equipment.kind.name, each.equipment.name)
+  })
+
+  expect scenes.post_batch("handlings", report).int_at("added") == records.size
+}
+
 test "the lookup in SQL agrees with the proved journey, for every small history" {
   set_time_limit(120s)
   with_server(() => {
@@ -79,16 +89,29 @@ test "the lookup in SQL agrees with the proved journey, for every small history"
       wafers.push(wafer)
     }
 
-    report = records.map(each => {
-      scenes.handling_record("{each.at}", each.lot, each.equipment.kind.name, each.equipment.name)
-    })
-
-    expect scenes.post_batch("handlings", report).int_at("added") == records.size
+    report_handling(records)
     expect wafers.size == 350 and met.size == 252  // Four carriers handle nothing after hour 0.
     with db.Pool = db.new_pool(), db.Db = test_db.of_scene() {
       for equipment in Set.of(records.map(each => each.equipment)) {
         found = db.snapshot(tx => that_ever_met(edit tx, equipment, wafers.map(each => each[..])))
         expect Set.of(found) == (met.get(equipment) else Set())
+      }
+    }
+  })
+}
+
+test "a journey reads just the handling that it shows, for every small history" {
+  set_time_limit(120s)
+  with_server(() => {
+    expect arrive(0, "A", "a") == "204" and arrive(0, "B", "b") == "204"
+    records = all_handling().filter(each => each.equipment.name == "0")
+    report_handling(records)
+    log = HandlingLog.of(records)
+    with db.Pool = db.new_pool(), db.Db = test_db.of_scene() {
+      for history in all_histories() {
+        moves = to_moves(history)
+        expect db.snapshot(tx => inherited(edit tx, moves))
+          == log.journey(moves).map(record => copy record)
       }
     }
   })

@@ -9,6 +9,7 @@ import /src/core/findings { Inspection }
 import /src/core/handling { Handling, HandlingLog, Kind }
 import /src/core/lineage { Move, Moves, Stay }
 import /src/core/names { Name }
+import /src/records
 
 pub fn add_routes(edit router: http.Router<Text>) {
   router.with(
@@ -34,12 +35,8 @@ fn show_journey(_: SignedIn<Text>, edit tx: Tx, query: OfWafer) -> Journey {
 
   // allow(slow-guard): The database keeps this order, and one more pass over a few moves is cheap.
   moves: Moves = tx.all<Move>("select * from {access.moves()} where wafer = {wafer} order by step")
-  arrival = error.found(moves.first())
-  lots = moves.filter_map(move => move.lot)
-  log = HandlingLog.of(tx.all<Handling>("""
-    select * from {access.handlings()}
-    where lot = any({lots}) and at >= {arrival.at} order by at, kind, name
-    """))
+  if moves.is_empty() { fail error.not_found() }
+  log = HandlingLog.of(records.inherited(edit tx, moves))
 
   Journey {
     wafer,

@@ -100,12 +100,22 @@ pub fn Records.to_factory(self) -> Factory {
   factory
 }
 
-// Reads the handling that a wafer with these moves inherited.
+// Reads the handling that a wafer with these moves inherited. It goes stay by stay, since there's
+// no limit to how much a lot has at other times.
 pub fn inherited(edit tx: Tx, moves: Moves) -> List<Handling> {
-  lots = moves.filter_map(move => move.lot)
+  stays = lineage.stays(moves)
+  lots = stays.map(stay => stay.lot)
+  (starts, ends) = (stays.map(stay => stay.since), stays.map(stay => stay.until))
   tx.all<Handling>("""
-    select * from {access.handlings()}
-    where lot = any({lots}) and at >= {moves[0].at} order by at, kind, name
+    select during.*
+    from unnest({lots}::text[], {starts}::timestamptz[], {ends}::timestamptz[])
+      as stay (lot, since, until)
+    cross join lateral (
+      select * from {access.handlings()}
+      where handling.lot = stay.lot
+        and handling.at >= stay.since and handling.at < coalesce(stay.until, 'infinity')
+      order by handling.at) during
+    order by during.at, during.kind, during.name
     """)
 }
 

@@ -84,6 +84,20 @@ test "a retry doesn't move a wafer twice, even if a reply is lost" {
   })
 }
 
+test "a report that's sent again with no key is refused, even if its wafers came straight back" {
+  with_server(() => {
+    expect arrive(1, "A", "w1 w2") == "204"
+    expect move(2, "A", "B", "w1") == "204" and move(2, "B", "A", "w1") == "204"
+    expect move(2, "A", "B", "w2 w1") == "409 already_made wafers[1]"
+    handle(3, "A", "carrier", "X")
+    expect journey_of("w1") == "X" and journey_of("w2") == "X"
+
+    expect arrive(1, "A", "broken") == "204" and depart(1, "A", "broken") == "204"
+    expect arrive(1, "A", "broken") == "409 already_made wafers[0]"
+    expect journey_of("broken") == ""
+  })
+}
+
 test "the database itself refuses a move that's out of order" {
   with_server(() => {
     expect arrive(5, "A", "w1") == "204"

@@ -45,13 +45,17 @@ pub fn draw(edit rng: random.Rng) -> List<Event> {
   day
 }
 
-pub fn send_move(at: Int, wafer: Str, from: Text?, to: Text?) {
-  expect "204" == match (from, to) {
+pub fn try_move(at: Int, wafer: Str, from: Text?, to: Text?) -> Text {
+  match (from, to) {
     (none, some(lot)) => scenes.arrive(at, lot, wafer)
     (some(source), some(lot)) => scenes.move(at, source, lot, wafer)
     (some(source), none) => scenes.depart(at, source, wafer)
     (none, none) => panic("a move has a lot at one end")
   }
+}
+
+pub fn send_move(at: Int, wafer: Str, from: Text?, to: Text?) {
+  expect try_move(at, wafer, from, to) == "204"
 }
 
 fn withdraw(event: Event) {

@@ -1,7 +1,9 @@
 import keys { KeyChecks }
+import random
 import tasks
 import server/scenarios
 import server/test_db
+import /src/days
 import /src/scenes {
   admin, arrive, depart, handle, hour, journey_of, lot_report, move, outcome, with_server,
 }
@@ -138,5 +140,36 @@ test "a move is never withdrawn from under the next one" {
       tasks.map_index(2, i => if i == 0 { withdraw(2, "B") } else { move(3, "B", "C", "w1") })
     expect outcomes == ["204", "409 not_in_that_lot wafers[0]"]
       or outcomes == ["409 not_latest -", "204"]
+  })
+}
+
+data Sent { at: Int, from: Text?, to: Text? }
+
+test "among drawn reports, one is saved just when it follows the last and isn't saved already" {
+  set_time_limit(120s)
+  with_server(() => {
+    places: List<Text?> = ["A", "B", "C", none]
+    var rng = random.new(each(0..5)), saved = List<Sent>()
+    for _ in 0..150 {
+      (since, place) = (saved.last()?.at else 0, saved.last()?.to)
+      if rng.below(10) == 0 and saved.pop() is some(last) {
+        expect withdraw(last.at, last.to else "") == "204"
+        continue
+      }
+
+      // Most are from the right lot, and at the same moment as the last.
+      at = if rng.below(6) == 0 { max(since - 1 + rng.below(3), 0) } else { since }
+      from = if rng.below(6) == 0 { places[rng.below(4)] } else { place }
+      report = Sent { at, from, to: places.filter(other => other != from)[rng.below(3)] }
+      answer = days.try_move(at, "w1", from, report.to)
+      if from == place and at >= since and not saved.has(report) {
+        expect answer == "204"
+        saved.push(report)
+      } else {
+        expect answer.starts_with("409")
+      }
+    }
+
+    expect test_db.rows("select wafer from move").size == saved.size
   })
 }

@@ -1,11 +1,10 @@
 # Notes
 
 ## Open questions
-- Should a move be refused if the wafer has already made the same one at the same moment? Say that
-  it goes from A to B and back, both with one timestamp, and the first report is then sent again
-  with no `idempotency-key`. That looks just like a third move, so it's accepted, which breaks rule 7.
-  With a key, or a later time on the move back, the rule holds. Refusing it would also refuse a real
-  third move, so it's accepted for now.
+- Can a wafer really make the same move twice at one timestamp, as from A to B, back, and to B again?
+  That looks just like a report that was sent twice, so it's refused, to keep rule 7. The sender can
+  give it a later time, or withdraw the move back. Accepting it would let a repeat with no
+  `idempotency-key` silently put the wafer in the wrong lot.
 
 ## Rules that must always hold
 1. A wafer inherits the handling that happened to a lot while it belonged to that lot, and no other.
@@ -46,6 +45,8 @@
 - A report's time is from 1970 until five minutes from now.
 - Handling is refused for a lot that has never had a wafer, and an inspection for a wafer that has
   never been in a lot. Handling of a lot that was empty at the time is kept, and touches nothing.
+- An arrival, move or departure gets 409 if one of its wafers has already made it, between the same
+  lots at the same time. A retry under the same `idempotency-key` gets the first reply instead.
 - A wafer that has left may arrive again, and an emptied lot may be filled again.
 - Withdrawing a move leaves handling and inspections as they are, so they apply to the corrected move.
 - An analysis gets 503 if it waits a minute for its turn, and 504 after two minutes in all.

@@ -29,7 +29,9 @@ pub fn draw(edit rng: random.Rng) -> List<Event> {
     for _ in 0..2 {
       wafer = one_of(wafers, edit rng)
       to = destination(places[wafer], edit rng)
-      day.push(:moved(at, wafer, places[wafer], to))
+      move: Event = :moved(at, wafer, places[wafer], to)
+      if day.has(move) { continue }  // That would be one report sent twice.
+      day.push(move)
       places[wafer] = to
     }
 
@@ -54,7 +56,7 @@ pub fn try_move(at: Int, wafer: Str, from: Text?, to: Text?) -> Text {
   }
 }
 
-pub fn send_move(at: Int, wafer: Str, from: Text?, to: Text?) {
+fn send_move(at: Int, wafer: Str, from: Text?, to: Text?) {
   expect try_move(at, wafer, from, to) == "204"
 }
 
@@ -91,7 +93,7 @@ fn mistake_after(event: Event, edit rng: random.Rng) -> Event {
 // the inspections only reach the server after all the moves, shuffled.
 pub fn report(day: [Event], edit rng: random.Rng) {
   var wrong_moves = Map<Text, Event>(), wrong_records = List<Event>()
-  for event in day {
+  for index, event in day {
     if event is :moved(at, wafer, from, to) {
       if wrong_moves.swap_remove(wafer) is some(wrong) { withdraw(wrong) }
       send_move(at, wafer, from, to)
@@ -100,6 +102,7 @@ pub fn report(day: [Event], edit rng: random.Rng) {
     if rng.below(3) > 0 { continue }
     mistake = mistake_after(event, edit rng)
     if mistake is :moved(at, wafer, from, to) {
+      if day[..index].has(mistake) { continue }
       send_move(at, wafer, from, to)
       wrong_moves[wafer] = mistake
     } else if not day.has(mistake) {

@@ -6,7 +6,6 @@ import server/scenarios
 import server/test_db
 import ./core/handling { Kind }
 import ./core/lineage { Moves }
-import ./days
 import ./scenes { admin, arrive, handle, hour, inspect, move, with_server }
 
 with scenarios
@@ -40,14 +39,13 @@ fn all_histories() -> List<History> {
 
 fn to_moves(history: History) -> Moves { history.map(((at, lot)) => Move { at: moment(at), lot }) }
 
-fn report_history(wafer: Str, history: History) -> Moves {
-  var moves = List<Move>()
-  for (at, to) in history {
-    days.send_move(at, wafer, moves.last()?.lot, to)
-    moves.push(Move { at: moment(at), lot: to })
+// It writes the rows itself, since a database may hold repeated moves that the routes would refuse.
+fn save_history(wafer: Str, history: History) {
+  with db.Pool = db.new_pool(), db.Db = test_db.of_scene() {
+    for index, (at, lot) in history {
+      expect db.execute("insert into move values ({wafer}, {index + 1}, {moment(at)}, {lot})") == 1
+    }
   }
-
-  moves
 }
 
 // There's a piece of equipment for every way to handle A and B in hours 0 to 3. A station handles
@@ -84,7 +82,8 @@ test "the lookup in SQL agrees with the proved journey, for every small history"
     var wafers = List<Text>(), met = Map<Equipment, Set<Text>>()
     for index, history in all_histories() {
       wafer = "w{index}"
-      moves = report_history(wafer, history)
+      save_history(wafer, history)
+      moves = to_moves(history)
       for record in log.journey(moves) { met.get_or_insert(record.equipment, Set()).add(wafer) }
       wafers.push(wafer)
     }
@@ -199,7 +198,7 @@ test "a period loads just the wafers that were then in its lots, for every small
   with_server(() => {
     var histories = Map<Text, History>()
     for index, history in all_histories() { histories["w{index}"] = history }
-    for wafer, history in histories { _ = report_history(wafer, history) }
+    for wafer, history in histories { save_history(wafer, history) }
     inspect(5, "clean", histories.keys().join(" "))
     for at in 0..5 { handle(at, "A", "station", "ETCH") }
 

@@ -5,20 +5,33 @@ import sql { Row }
 // From `at` until its next move, the wafer is in `lot`, or out of the factory if that's none.
 pub data Move is Row { at: Moment, lot: Text? }
 
-pub type Refusal = already_in_a_lot | not_in_that_lot | moved_later
+pub type Refusal = already_in_a_lot | not_in_that_lot | moved_later | already_made
 
-// Says why a wafer can't leave `source` at this time, or none if it can. A source of none is the
-// world outside the factory.
-pub fn refusal(latest: Move?, source: Text?, at: Moment) -> Refusal? {
-  claim (result is none) == match latest {
-    some(move) => move.lot == source and move.at <= at
-    none => source is none
+// Says why a wafer that has made these moves can't make `next` from `source`, or none if it can. A
+// source of none is the world outside the factory.
+pub fn refusal(made: [Move], source: Text?, next: Move) -> Refusal? {
+  claim (result is none)
+    == (source_of(made, made.size) == source
+      and (made.last()?.at else next.at) <= next.at
+      and every i, move in made { move != next or source_of(made, i) != source })
+
+  latest = made.last() else return if source is none { none } else { :not_in_that_lot }
+  if latest.at > next.at { return :moved_later }
+  if latest.lot != source {
+    return if source is none { :already_in_a_lot } else { :not_in_that_lot }
   }
 
-  move = latest else return if source is none { none } else { :not_in_that_lot }
-  if move.at > at { return :moved_later }
-  if move.lot == source { return none }
-  if source is none { :already_in_a_lot } else { :not_in_that_lot }
+  // A wafer that came straight back is in the right lot for a second copy of the same report.
+  for index, move in made {
+    if move == next and made.get(index - 1)?.lot == source { return :already_made }
+  }
+
+  none
+}
+
+// Where the wafer was before the move with this index.
+spec fn source_of(moves: [Move], index: Int) -> Text? {
+  if 0 < index <= moves.size { moves[index - 1].lot } else { none }
 }
 
 // A wafer's moves, in the order that it made them.

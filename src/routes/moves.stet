@@ -50,8 +50,11 @@ data WhichMove is http.Query { wafer: Name, at: Moment, to: Name? = none }
 
 // Only the latest can go, since each move was checked against the one before it.
 fn withdraw_move(recorder: Recorder, edit tx: Tx, which: WhichMove) {
-  latest = latest_moves(edit tx, [which.wafer])
-  saved = error.found(latest.get(which.wafer))
+  saved = error.found(
+    tx.one<SavedMove>(
+      "select * from {access.moves()} where wafer = {which.wafer} order by step desc limit 1"
+    )
+  )
   if saved.move != (Move { at: which.at, lot: which.to }) {
     fail error.conflict("that isn't the wafer's latest move", code: "not_latest")
   }
@@ -66,27 +69,32 @@ data SavedMove is Row { wafer: Text, step: Int, move: Move }
 
 fn move_wafers(recorder: Recorder, edit tx: Tx, wafers: [Name], source: Text?, move: Move) {
   reports.check_time(move.at, "at")
-  latest = latest_moves(edit tx, wafers)
+  recent = recent_moves(edit tx, wafers, move.at)
 
   var rows = List<SavedMove>()
   for index, wafer in wafers {
-    previous = latest.get(wafer)
-    if lineage.refusal(previous?.move, source, move.at) is some(refusal) {
+    made = recent.get(wafer) else []
+    if lineage.refusal(made.map(saved => saved.move), source, move) is some(refusal) {
       fail error.with_field(conflict(refusal), "wafers[{index}]")
     }
 
-    rows.push(SavedMove { wafer, step: (previous?.step else 0) + 1, move })
+    rows.push(SavedMove { wafer, step: (made.last()?.step else 0) + 1, move })
   }
 
   _ = reports.add_rows(edit tx, access.moves_for(recorder), rows, row => row.wafer[..])
 }
 
-fn latest_moves(edit tx: Tx, wafers: [Name]) -> Map<Text, SavedMove> {
+// Returns all that a move at this time is checked against, in order: each wafer's latest move, any
+// that it made at that very moment, and the one before those.
+fn recent_moves(edit tx: Tx, wafers: [Name], at: Moment) -> Map<Text, List<SavedMove>> {
   rows = tx.all<SavedMove>("""
-    select distinct on (wafer) * from {access.moves()}
-    where wafer = any({wafers}) order by wafer, step desc
+    select wafer, step, at, lot
+    from (
+      select *, lead(at) over (partition by wafer order by step) as until
+      from {access.moves()} where wafer = any({wafers})) stay
+    where until is null or until = {at} order by wafer, step
     """)
-  Map.of(rows, row => (row.wafer, row))
+  rows.group_by(row => row.wafer)
 }
 
 fn conflict(refusal: Refusal) -> error.Error {
@@ -94,5 +102,6 @@ fn conflict(refusal: Refusal) -> error.Error {
     :already_in_a_lot => error.conflict("is already in a lot", code: "{refusal}")
     :not_in_that_lot => error.conflict("isn't in that lot", code: "{refusal}")
     :moved_later => error.conflict("has a move at a later time", code: "{refusal}")
+    :already_made => error.conflict("has already made that move at that time", code: "{refusal}")
   }
 }

@@ -60,3 +60,38 @@ test "a move that's sent again is refused, and its key protects it even if the w
     expect report.saved_rows() == 6
   })
 }
+
+test "no report brings in a name with any kind of space at either end" {
+  set_time_limit(120s)
+  with_server(() => {
+    expect arrive(1, "A", "w1") == "204"
+    spaces =
+      List.filled_by(0x3001, n => u32(n)).filter_map(n => Char.of(n)).filter(c => c.is_space())
+    for space in spaces + ['\u{200b}', '\u{feff}'] {
+      for name in ["X{space}", "{space}X"] {
+        expect arrive(1, name, "w2") == "400 - lot" and move(2, "A", name, "w1") == "400 - to"
+        arrival = json.object().put("at", hour(1)).put("lot", "A").put("wafers", [name]).finish()
+        expect outcome(admin().post("/arrivals", arrival)) == "400 - wafers[0]"
+        record = scenes.handling_record(hour(2), "A", "carrier", name)
+        expect outcome(scenes.post_batch("handlings", [record])) == "400 - handlings[0].name"
+      }
+    }
+
+    expect move(2, "A", "ロット\u{3000}7", "w1") == "204"
+  })
+}
+
+test "records that were saved with such a name can still be read, moved on and withdrawn" {
+  with_server(() => {
+    (name, in_query) = ("X\u{a0}", "X%C2%A0")
+    with db.Pool = db.new_pool(), db.Db = test_db.of_scene() {
+      expect db.execute("insert into move values ({name}, 1, '2027-02-28T01:00Z', {name})") == 1
+      expect db.execute("insert into handling select lot, at, 'carrier', lot from move") == 1
+    }
+
+    expect scenes.journey_of(in_query) == name
+    path = "/handlings?lot={in_query}&at={hour(1)}&kind=carrier&name={in_query}"
+    expect admin().delete(path).status() == 204
+    expect move(2, name, "A", name) == "204" and scenes.depart(3, "A", name) == "204"
+  })
+}

@@ -6,7 +6,7 @@ import server/http
 import server/verbs { Verbs }
 import /src/access { Recorder }
 import /src/core/handling { Equipment, Handling, Kind }
-import /src/core/names { Name }
+import /src/core/names { Name, NewName }
 import ./reports { Batch, Receipt }
 
 pub fn add_routes(edit router: http.Router<Text>) {
@@ -14,7 +14,7 @@ pub fn add_routes(edit router: http.Router<Text>) {
   router.change("DELETE /handlings", withdraw_handling)
 }
 
-data NewHandling is Json { lot: Name, at: Moment, kind: Kind, name: Name }
+data NewHandling is Json { lot: Name, at: Moment, kind: Kind, name: NewName }
 data NewHandlings is Json { handlings: Batch<NewHandling> }
 
 fn NewHandling.to_handling(self) -> Handling {

@@ -7,7 +7,7 @@ import server/http
 import server/verbs { Verbs }
 import /src/access { Recorder }
 import /src/core/lineage { Move, Refusal }
-import /src/core/names { Name }
+import /src/core/names { Name, NewName }
 import ./reports
 
 pub fn add_routes(edit router: http.Router<Text>) {
@@ -17,18 +17,18 @@ pub fn add_routes(edit router: http.Router<Text>) {
   router.change("DELETE /moves", withdraw_move)
 }
 
-type Wafers = List<Name>
+type Wafers<N: Key + Copy> = List<N>
   where 1 <= it.size <= 1000, "must name 1 to 1000 wafers",
     Set.of(it).size == it.size, "can't name a wafer twice"
 
-data WafersInLot is Json { at: Moment, lot: Name, wafers: Wafers }
+data Arrival is Json { at: Moment, lot: NewName, wafers: Wafers<NewName> }
 
-fn record_arrival(recorder: Recorder, edit tx: Tx, arrival: WafersInLot) {
+fn record_arrival(recorder: Recorder, edit tx: Tx, arrival: Arrival) {
   move_wafers(recorder, edit tx, arrival.wafers, none, Move { at: arrival.at, lot: arrival.lot })
 }
 
 // It's a split if `to` is a new lot, and a regrouping if that has wafers already.
-data Transfer is Json { at: Moment, from: Name, to: Name, wafers: Wafers }
+data Transfer is Json { at: Moment, from: Name, to: NewName, wafers: Wafers<Name> }
 
 fn record_move(recorder: Recorder, edit tx: Tx, transfer: Transfer) {
   if transfer.to == transfer.from {
@@ -39,7 +39,9 @@ fn record_move(recorder: Recorder, edit tx: Tx, transfer: Transfer) {
   move_wafers(recorder, edit tx, transfer.wafers, transfer.from, move)
 }
 
-fn record_departure(recorder: Recorder, edit tx: Tx, departure: WafersInLot) {
+data Departure is Json { at: Moment, lot: Name, wafers: Wafers<Name> }
+
+fn record_departure(recorder: Recorder, edit tx: Tx, departure: Departure) {
   move = Move { at: departure.at, lot: none }
   move_wafers(recorder, edit tx, departure.wafers, departure.lot, move)
 }

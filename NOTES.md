@@ -5,6 +5,13 @@
   That looks just like a report that was sent twice, so it's refused, to keep rule 7. The sender can
   give it a later time, or withdraw the move back. Accepting it would let a repeat with no
   `idempotency-key` silently put the wafer in the wrong lot.
+- Should an analysis get more than 1 GB? Near a million records, names of about 100 characters use
+  that up, and it gets 507 and needs a shorter period. Raising it needs a larger machine, since two
+  run at a time.
+- Should the admin's own account, which is number 1, be able to have a second token? Asking for one
+  works, but doesn't end ADMIN_TOKEN, and changing ADMIN_TOKEN doesn't end it. It could be refused.
+- Should an inspection be refused if it's dated before its wafer arrived? It's accepted, as for an
+  incoming check. So a scratch with a mistyped year counts as damage, and implicates nothing.
 
 ## Rules that must always hold
 1. A wafer inherits the handling that happened to a lot while it belonged to that lot, and no other.
@@ -17,7 +24,9 @@
 6. A suspect never ranks below one that explains no more of the damage and passed more clean wafers.
 7. A report is saved whole or not at all, and sending it again doesn't count it twice.
 8. Handling outside a period changes none of that period's counts, scores or ranks, and no amount of
-   it gets the period refused.
+   it gets the period refused. Nor do wafers that were only in the period's lots at other times.
+9. No amount of handling that a wafer didn't inherit gets its journey refused.
+10. Reports that share records, in whatever order, don't deadlock.
 
 ## Other rules
 - A wafer that was only inspected before it met a suspect is uninspected for that suspect, and may be
@@ -43,7 +52,7 @@
 - Names are compared exactly, and a wafer keeps its name for life. One has 1 to 100 characters, with
   no control character and no space of any kind at either end. If one was already saved with a space
   from outside ASCII, it can still be referred to. A carrier and a station may share a name.
-- A report's time is from 1970 until five minutes from now.
+- A report's time is from 1970 until five minutes from now, and is kept to the microsecond.
 - Handling is refused for a lot that has never had a wafer, and an inspection for a wafer that has
   never been in a lot. Handling of a lot that was empty at the time is kept, and touches nothing.
 - An arrival, move or departure gets 409 if one of its wafers has already made it, between the same

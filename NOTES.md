@@ -1,17 +1,7 @@
 # Notes
 
 ## Open questions
-- Can a wafer really make the same move twice at one timestamp, as from A to B, back, and to B again?
-  That looks just like a report that was sent twice, so it's refused, to keep rule 7. The sender can
-  give it a later time, or withdraw the move back. Accepting it would let a repeat with no
-  `idempotency-key` silently put the wafer in the wrong lot.
-- Should an analysis get more than 1 GB? Near a million records, names of about 100 characters use
-  that up, and it gets 507 and needs a shorter period. Raising it needs a larger machine, since two
-  run at a time.
-- Should the admin's own account, which is number 1, be able to have a second token? Asking for one
-  works, but doesn't end ADMIN_TOKEN, and changing ADMIN_TOKEN doesn't end it. It could be refused.
-- Should an inspection be refused if it's dated before its wafer arrived? It's accepted, as for an
-  incoming check. So a scratch with a mistyped year counts as damage, and implicates nothing.
+None.
 
 ## Rules that must always hold
 1. A wafer inherits the handling that happened to a lot while it belonged to that lot, and no other.
@@ -27,6 +17,13 @@
    it gets the period refused. Nor do wafers that were only in the period's lots at other times.
 9. No amount of handling that a wafer didn't inherit gets its journey refused.
 10. Reports that share records, in whatever order, don't deadlock.
+11. `/exposure` names every at-risk wafer exactly once, in `hold` or `recall`, and names no other wafer
+    there. Its answer is complete, or refused.
+12. Its `damaged`, `cleared` and `at_risk` add up to `touched`, and `touched` and `damaged` agree with
+    `/suspects` for that equipment and period.
+13. Only the equipment's own handling in the period, and the moves and inspections of the wafers that
+    it then touched, count toward the limits of `/exposure`.
+14. Equipment with no handling record at any time gets 404 from `/exposure`, and never an all-clear.
 
 ## Other rules
 - A wafer that was only inspected before it met a suspect is uninspected for that suspect, and may be
@@ -40,8 +37,11 @@
 - A scratch stands until its report is withdrawn. A clean result at the same time or later is taken
   for a miss.
 - One clean result after a suspect had the wafer makes it clean for that suspect, even if the suspect
-  handles it again later.
+  handles it again later. But `/exposure` only clears a wafer that was found clean at or after the
+  last time that the equipment had it in the period.
 - Inspections count whenever they happened, even outside the period that's asked about.
+- An inspection may be dated before its wafer arrived, as for an incoming check. So a scratch with a
+  mistyped year counts as damage, and implicates nothing.
 - Only a period's own handling decides which wafers can test a suspect, and how much a third suspect
   weighs. But meeting the other of the top two at any time rules a wafer out, even if it was found
   clean in between.
@@ -57,7 +57,17 @@
 - Handling is refused for a lot that has never had a wafer, and an inspection for a wafer that has
   never been in a lot. Handling of a lot that was empty at the time is kept, and touches nothing.
 - An arrival, move or departure gets 409 if one of its wafers has already made it, between the same
-  lots at the same time. A retry under the same `idempotency-key` gets the first reply instead.
+  lots at the same time, even if it really went back in between. A retry under the same
+  `idempotency-key` gets the first reply instead.
 - A wafer that has left may arrive again, and an emptied lot may be filled again.
 - Withdrawing a move leaves handling and inspections as they are, so they apply to the corrected move.
-- An analysis gets 503 if it waits a minute for its turn, and 504 after two minutes in all.
+- Where a wafer is now, and so a lot's `size`, goes by its latest move, whatever period is asked about,
+  and even if that move is dated a few minutes ahead.
+- A departure doesn't say whether a wafer was shipped or scrapped, so `recall` has both.
+- Names are ordered by their UTF-8 bytes, so `Z` is before `a`, and `w10` is before `w2`.
+- Equipment that only handled empty lots is known, and has no `days`. Once all its records are
+  withdrawn, it's unknown again.
+- `/suspects` and `/exposure` are analyses, and share the same turns. One gets 503 if it waits a minute
+  for its turn, 504 after two minutes in all, and 507 if it needs more than 1 GB.
+- The admin's own account, which is number 1, may have a second token. Asking for one doesn't end
+  ADMIN_TOKEN, and changing ADMIN_TOKEN doesn't end it.

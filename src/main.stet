@@ -13,6 +13,7 @@ import server/http
 import ./access { Role }
 import ./database
 import ./routes/accounts
+import ./routes/analyses
 import ./routes/handlings
 import ./routes/inspections
 import ./routes/journeys
@@ -51,7 +52,7 @@ pub fn main() {
 
   // Up to four cores serve requests. They share what's created above, and the database's
   // connections. Each has its own copy of anything that's created inside this call.
-  with suspects.Analyses = semaphore.Semaphore.new(suspects.analyses_at_once) {
+  with analyses.Analyses = semaphore.Semaphore.new(analyses.at_once) {
     cores.each(config.core_count(port), _ => {
       with Db = opened {
         http.serve(

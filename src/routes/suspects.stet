@@ -1,27 +1,15 @@
 // The route that ranks the suspects, and says which wafers to inspect next.
-import error
-import semaphore
-import tasks
 import server/db { Tx }
 import server/http { SignedIn }
 import server/verbs { Verbs }
 import /src/answers { Answer, Limit, analyze, answer }
 import /src/core/handling { Equipment }
 import /src/core/suggestions { Shortlist }
-import /src/records { Period }
-
-// An analysis works in memory, so this bounds the rows that it reads from each table.
-const most_rows = 1_000_000
-
-// Analyses take turns, so that a burst of large ones leaves memory and connections for reports.
-pub locked port Analyses = semaphore.Semaphore
-
-pub const analyses_at_once = 2
+import /src/records
+import ./analyses
 
 pub fn add_routes(edit router: http.Router<Text>) {
-  router.with(http.Options { time_limit: 120s, cpu: 5s, memory: 1 << 30 }, group => {
-    group.read("GET /suspects", show_suspects)
-  })
+  router.with(analyses.options(), group => group.read("GET /suspects", show_suspects))
 }
 
 // The limit applies to each of the answer's lists.
@@ -52,17 +40,13 @@ fn show_suspects(_: SignedIn<Text>, request: http.Request, question: Question) -
     }
   }
 
-  if question.from is some(from) and question.to is some(to) and to <= from {
-    fail error.with_field(error.bad_request("must be later than from", code: "bad_time"), "to")
-  }
-
-  period = Period { from: question.from, to: question.to }
-  semaphore.with_permit(Analyses, 60s, () => {
+  period = analyses.checked_period(question.from, question.to)
+  analyses.in_turn(() => {
     // Which journeys to look up depends on the ranking, so the snapshot stays open while that's
     // worked out. An ordinary one only allows 3 s between reads.
     var met_both = Set<Text>()
     analysis = db.long_snapshot(edit met_both, (tx, found) => {
-      loaded = records.load(edit tx, period, most_rows)
+      loaded = records.load(edit tx, period, analyses.most_rows)
       analyzed = request.compute(() => analyze(loaded))
       if not period.is_all_time() and analyzed.shortlist is some(shortlist) {
         found = that_met_both(edit tx, shortlist)
@@ -72,9 +56,7 @@ fn show_suspects(_: SignedIn<Text>, request: http.Request, question: Question) -
     })
 
     request.compute(() => answer(analysis, met_both, question.limit))
-  }) catch tasks.CancelReason(_) {
-    fail error.unavailable("other analyses are still running")
-  }
+  })
 }
 
 // Each candidate met the suspect that it tests, so only the other has to be looked for.

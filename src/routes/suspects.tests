@@ -1,7 +1,10 @@
+import error
 import json
 import keys { KeyChecks }
+import tasks
 import server/scenarios
 import server/test_db
+import /src/records { Period }
 import /src/scenes { admin, arrive, depart, handle, hour, inspect, move, outcome, with_server }
 
 with scenarios
@@ -238,7 +241,7 @@ test "whatever fails, an analysis gives the right answer or none, and later ones
     right = admin().get(path).body
     expect scenes.suggested(json.parse(right)) == ["c in C tests CMP"]
 
-    replies = simulate(() => tasks.map_index(analyses_at_once, _ => admin().get(path)))
+    replies = simulate(() => tasks.map_index(analyses.at_once, _ => admin().get(path)))
     for reply in replies {
       if reply.end is :status(status) and status < 500 { expect reply.body == right }
     }
@@ -253,9 +256,9 @@ test "an analysis gives up after a minute in the queue, or after two in all" {
     scratch_in_a_mixed_lot()
 
     // These leave a connection open for each turn, since a new one would give up much sooner.
-    before = tasks.map_index(analyses_at_once, _ => suspects(""))[0]
+    before = tasks.map_index(analyses.at_once, _ => suspects(""))[0]
     scenarios.set_peer("sql", :stall)
-    ends = tasks.map_index(analyses_at_once + 1, _ => {
+    ends = tasks.map_index(analyses.at_once + 1, _ => {
       began = Clock.monotonic()
       status = admin().with_timeout(5m).get("/suspects").status()
       (status, (Clock.monotonic() - began).seconds())

@@ -33,14 +33,43 @@ pub type Records {
 // It fails if a table has more than `most_rows` to give, since a ranking of just some of them could
 // name the wrong suspect.
 pub fn load(edit tx: Tx, period: Period, most_rows: Size) -> Records {
+  handled = handling_in(period)
+  load_rows(edit tx, handled, "select wafer from {joins_during(period, handled)}", most_rows)
+}
+
+// Like `load`, but for one carrier or station's handling, and just the wafers that it touched.
+pub fn load_touched(edit tx: Tx, equipment: Equipment, period: Period, most_rows: Size) -> Records {
+  handled = handling_in(period).where("kind = {equipment.kind} and name = {equipment.name}")
+
+  // It reads one record for each stay, as `that_ever_met` does. `offset 0` makes Postgres pick the
+  // stays first, so that it can't look up every move in the factory.
+  touched: sql.Rows<Member> = """
+    select stay.wafer
+    from (select * from {joins_during(period, handled)} offset 0) stay
+    cross join lateral (
+      select * from {access.handlings()}
+      where (handling.kind, handling.name, handling.lot, handling.at)
+        >= ({equipment.kind}, {equipment.name}, stay.lot, greatest(stay.at, {period.from}))
+      order by handling.kind, handling.name, handling.lot, handling.at limit 1) met
+    where (met.kind, met.name, met.lot) = ({equipment.kind}, {equipment.name}, stay.lot)
+      and met.at < coalesce({period.to}::timestamptz, 'infinity')
+      and not exists (
+        select 1 from {access.moves()} next
+        where next.wafer = stay.wafer and next.step = stay.step + 1 and next.at <= met.at)
+    """
+  load_rows(edit tx, handled, touched, most_rows)
+}
+
+fn handling_in(period: Period) -> sql.Rows<access.Handlings> {
   var handled = access.handlings()
   if period.from is some(from) { handled = handled.where("at >= {from}") }
   if period.to is some(to) { handled = handled.where("at < {to}") }
+  handled
+}
 
-  handlings = tx.all<Handling>("select * from {handled} limit {most_rows + 1}")
-  check_size(handlings.size, most_rows)
-
-  // A lot can be refilled for years, so its other wafers mustn't count toward the limit.
+// The moves that put a wafer in one of the handled lots for some of the period. A lot can be
+// refilled for years, so its other wafers mustn't count toward the limit.
+fn joins_during(period: Period, handled: sql.Rows<access.Handlings>) -> sql.Rows<access.Moves> {
   var joined = access.moves().where("""
     move.lot in (select handling.lot from {handled}) and not exists (
       select 1 from {access.moves()} next
@@ -48,16 +77,29 @@ pub fn load(edit tx: Tx, period: Period, most_rows: Size) -> Records {
         and next.at <= greatest(move.at, {period.from}))
     """)
   if period.to is some(to) { joined = joined.where("at < {to}") }
+  joined
+}
+
+data Member is Row { wafer: Text }
+
+fn load_rows(
+  edit tx: Tx,
+  handled: sql.Rows<access.Handlings>,
+  members: sql.Rows<Member>,
+  most_rows: Size,
+) -> Records {
+  handlings = tx.all<Handling>("select * from {handled} limit {most_rows + 1}")
+  check_size(handlings.size, most_rows)
 
   moves = tx.all<MoveRow>("""
-    select * from {access.moves()} where move.wafer in (select member.wafer from {joined} member)
+    select * from {access.moves()} where move.wafer in (select member.wafer from {members} member)
     order by move.wafer, move.step limit {most_rows + 1}
     """)
   check_size(moves.size, most_rows)
 
   inspections = tx.all<InspectionRow>("""
     select * from {access.inspections()}
-    where inspection.wafer in (select member.wafer from {joined} member) limit {most_rows + 1}
+    where inspection.wafer in (select member.wafer from {members} member) limit {most_rows + 1}
     """)
   check_size(inspections.size, most_rows)
 

@@ -14,6 +14,7 @@ import ./access { Role }
 import ./database
 import ./routes/accounts
 import ./routes/analyses
+import ./routes/exposures
 import ./routes/handlings
 import ./routes/inspections
 import ./routes/journeys
@@ -27,6 +28,7 @@ fn add_routes(edit router: http.Router<Text>) {
   inspections.add_routes(edit router)
   journeys.add_routes(edit router)
   suspects.add_routes(edit router)
+  exposures.add_routes(edit router)
   router.health("/healthz", () => true)
 }
 

@@ -188,6 +188,14 @@ pub fn that_ever_met(edit tx: Tx, equipment: Equipment, wafers: [Str]) -> List<T
   found
 }
 
+pub fn has_any_handling(edit tx: Tx, equipment: Equipment) -> Bool {
+  tx.one<Moment>("""
+    select at from {access.handlings()} where kind = {equipment.kind} and name = {equipment.name}
+    order by lot, at limit 1
+    """)
+    is not none
+}
+
 // ## For claims
 
 // The factory has every record, and no others. Each wafer has its own, in the order that they came.

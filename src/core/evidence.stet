@@ -44,6 +44,30 @@ pub fn Wafer.verdicts(self, log: HandlingLog) -> Map<Equipment, Verdict> {
   verdicts
 }
 
+// Whether a wafer is safe from equipment that's taken to be bad. Unlike a verdict, it goes by the
+// last time that the equipment had the wafer.
+pub type Standing =
+  | damaged(found: Moment, is_implicated: Bool)  // It was first found scratched then.
+  | cleared                                      // It was found clean at or after that last time.
+  | at_risk
+
+// It's none if the equipment never touched the wafer.
+pub fn Wafer.standing(self, log: HandlingLog, equipment: Equipment) -> Standing? {
+  times = @times_with(log, equipment)
+  last = try times.max()
+  seen = Findings.of(@inspections)
+  match seen {
+    :damaged(_, found) => :damaged(found, times.any(at => seen.bears_on(at)))
+    :clean(last_clean) if last <= last_clean => :cleared
+    :clean(_) | :uninspected => :at_risk
+  }
+}
+
+fn Wafer.times_with(self, log: HandlingLog, equipment: Equipment) -> List<Moment> {
+  log.journey(@moves)
+    .filter_map(record => if record.equipment == equipment { record.at } else { none })
+}
+
 // ## The same in terms of the raw records, for claims
 
 spec fn Wafer.inherits(self, log: HandlingLog, record: Handling) -> Bool {

@@ -1,0 +1,135 @@
+import keys { KeyChecks }
+import server/scenarios { Reply, anonymous }
+import /src/scenes { admin, outcome, with_server }
+
+with scenarios
+with Keys, KeyChecks = scenes.test_keys()
+
+fn june(day: Int, hour: Int) -> Text { "2026-06-{day.zero_pad(2)}T{hour.zero_pad(2)}:00:00.000Z" }
+
+fn arrived(at: Str, lot: Str, wafers: Str) {
+  expect admin().post("/arrivals", scenes.lot_report(at, lot, wafers)).status() == 204
+}
+
+fn departed(at: Str, lot: Str, wafers: Str) {
+  expect admin().post("/departures", scenes.lot_report(at, lot, wafers)).status() == 204
+}
+
+fn polished(at: Str, lot: Str) {
+  record = scenes.handling_record(at, lot, "station", "CMP-2")
+  expect scenes.post_batch("handlings", [record]).status() == 200
+}
+
+fn inspected(at: Str, result: Str, wafers: Str) {
+  report = wafers.words().map(wafer => scenes.inspection_record(at, wafer, result))
+  expect scenes.post_batch("inspections", report).status() == 200
+}
+
+// Station CMP-2 has lot A on two days. Then a1 moves to B, and a4 leaves.
+fn with_two_days(scene: fn()) {
+  with_server(() => {
+    arrived(june(1, 8), "A", "a1 a2 a3 a4")
+    arrived(june(1, 8), "B", "b1 b2 b3")
+    for day in [1, 2] { polished(june(day, 9), "A") }
+    inspected(june(1, 10), "clean", "a1 a2")
+    inspected(june(2, 9), "clean", "a3")
+    inspected(june(2, 10), "scratched", "a2")
+    split = `{"at":"2026-06-02T11:00:00Z","from":"A","to":"B","wafers":["a1"]}`
+    expect admin().post("/moves", split).status() == 204
+    departed(june(2, 12), "A", "a4")
+    scene()
+  })
+}
+
+const path: Str = "/exposure?kind=station&name=CMP-2"
+
+fn ask(period: Str = "") -> Reply { admin().get("{path}&{period}") }
+
+test "a clean result doesn't clear a wafer that the station had again" {
+  with_two_days(() => {
+    expect ask().body
+      == `{"wafers":{"touched":4,"damaged":1,"cleared":1,"at_risk":2},`
+        + `"damaged":[{"wafer":"a2","lot":"A","found":"2026-06-02T10:00:00.000Z","implicated":true}]}`
+    expect admin().get("/suspects").int_at("suspects.0.wafers.clean") == 2
+  })
+}
+
+test "equipment that isn't ranked in a period is still answered for" {
+  with_two_days(() => {
+    expect admin().get("/suspects?to={june(2, 9)}").int_at("suspect_count") == 0
+    reply = ask("to={june(2, 9)}")
+    expect reply.json_at("wafers") == `{"touched":4,"damaged":1,"cleared":2,"at_risk":1}`
+    expect reply.json_at("damaged.0.implicated") == "false"
+  })
+}
+
+test "wafers that have left still count, and a damaged one keeps its first scratch" {
+  with_two_days(() => {
+    before = ask()
+    departed(june(3, 7), "B", "a1")
+    departed(june(3, 8), "A", "a2")
+    inspected(june(3, 9), "scratched", "a2")
+    reply = ask()
+    expect reply.json_at("wafers") == before.json_at("wafers")
+    expect reply.json_at("damaged")
+      == `[{"wafer":"a2","found":"2026-06-02T10:00:00.000Z","implicated":true}]`
+  })
+}
+
+test "handling at the moment of a move touches the wafer that joins, and not the one that leaves" {
+  with_two_days(() => {
+    polished(june(2, 11), "B")
+    polished(june(2, 12), "A")
+    reply = ask("from={june(2, 11)}")
+    expect reply.json_at("wafers") == `{"touched":6,"damaged":1,"cleared":0,"at_risk":5}`
+    expect reply.json_at("damaged.0.implicated") == "false"
+  })
+}
+
+test "unknown equipment and bad questions are refused" {
+  with_two_days(() => {
+    for query in ["kind=carrier&name=CMP-2", "kind=station&name=cmp-2"] {
+      expect admin().get("/exposure?{query}").status() == 404
+    }
+
+    for query in ["kind=robot&name=CMP-2", "name=CMP-2", "kind=station", "kind=station&name="] {
+      expect admin().get("/exposure?{query}").status() == 400
+    }
+
+    for name in ["CMP-2%20", "CMP%002", "x".repeat(101)] {
+      expect admin().get("/exposure?kind=station&name={name}").status() == 400
+    }
+
+    expect ask("from=June").status() == 400
+    for to in [june(2, 9), june(1, 9)] {
+      expect outcome(ask("from={june(2, 9)}&to={to}")) == "400 bad_time to"
+    }
+  })
+}
+
+test "equipment that touched nothing gets zeros, for as long as it has any record" {
+  with_two_days(() => {
+    nothing = `{"wafers":{"touched":0,"damaged":0,"cleared":0,"at_risk":0},"damaged":[]}`
+    expect ask("from={june(5, 0)}").body == nothing
+
+    polished(june(1, 7), "A")  // The lot was still empty.
+    withdrawal = "/handlings?lot=A&kind=station&name=CMP-2"
+    for day in [1, 2] {
+      expect admin().delete("{withdrawal}&at={june(day, 9)}").status() == 204
+    }
+
+    expect ask().body == nothing
+    expect admin().delete("{withdrawal}&at={june(1, 7)}").status() == 204
+    expect ask().status() == 404
+  })
+}
+
+test "every role may ask, and a stranger can't" {
+  with_two_days(() => {
+    for role in ["engineer", "recorder"] {
+      expect scenes.add_account(role, role).get(path).body == ask().body
+    }
+
+    expect anonymous().get(path).status() == 401
+  })
+}

@@ -196,6 +196,21 @@ pub fn has_any_handling(edit tx: Tx, equipment: Equipment) -> Bool {
     is not none
 }
 
+data LotSize is Row { lot: Text, size: Int }
+
+// Returns how many wafers each of these lots has now. The database counts them, since there's no
+// limit to how many there are.
+pub fn lot_sizes(edit tx: Tx, lots: [Str]) -> Map<Text, Int> {
+  rows = tx.all<LotSize>("""
+    select wanted.lot, count(*) as size
+    from unnest({lots}::text[]) as wanted (lot) join {access.moves()} on move.lot = wanted.lot
+    where not exists (
+      select 1 from {access.moves()} next where next.wafer = move.wafer and next.step = move.step + 1)
+    group by wanted.lot
+    """)
+  Map.of(rows, row => (row.lot, row.size))
+}
+
 // ## For claims
 
 // The factory has every record, and no others. Each wafer has its own, in the order that they came.

@@ -82,3 +82,17 @@ pub fn stays(moves: Moves) -> List<Stay> {
 
   found
 }
+
+// Where a wafer is now, or when it last left the factory and from which lot.
+pub type Place = in_lot(lot: Text) | left(at: Moment, lot: Text)
+
+// It's none if the wafer has never been in a lot.
+pub fn place(moves: [Move]) -> Place? {
+  for index, move in reverse moves {
+    lot = move.lot else continue
+    departure = moves.get(index + 1) else return :in_lot(lot)
+    return :left(departure.at, lot)
+  }
+
+  none
+}

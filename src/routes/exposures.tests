@@ -49,6 +49,8 @@ test "a clean result doesn't clear a wafer that the station had again" {
   with_two_days(() => {
     expect ask().body
       == `{"wafers":{"touched":4,"damaged":1,"cleared":1,"at_risk":2},`
+        + `"hold":[{"lot":"B","size":4,"wafers":["a1"]}],`
+        + `"recall":[{"lot":"A","left":"2026-06-02T12:00:00.000Z","wafers":["a4"]}],`
         + `"damaged":[{"wafer":"a2","lot":"A","found":"2026-06-02T10:00:00.000Z","implicated":true}]}`
     expect admin().get("/suspects").int_at("suspects.0.wafers.clean") == 2
   })
@@ -59,7 +61,58 @@ test "equipment that isn't ranked in a period is still answered for" {
     expect admin().get("/suspects?to={june(2, 9)}").int_at("suspect_count") == 0
     reply = ask("to={june(2, 9)}")
     expect reply.json_at("wafers") == `{"touched":4,"damaged":1,"cleared":2,"at_risk":1}`
+    expect reply.json_at("hold") == "[]" and reply.json_at("recall") == ask().json_at("recall")
     expect reply.json_at("damaged.0.implicated") == "false"
+  })
+}
+
+test "a wafer that has come back is held, and withdrawn reports don't count" {
+  with_two_days(() => {
+    before = ask().body
+    arrived(june(3, 8), "R", "a4")
+    expect ask().json_at("recall") == "[]"
+    expect ask().json_at("hold")
+      == `[{"lot":"B","size":4,"wafers":["a1"]},{"lot":"R","size":1,"wafers":["a4"]}]`
+
+    expect admin().delete("/moves?wafer=a4&at={june(3, 8)}&to=R").status() == 204
+    expect ask().body == before
+
+    expect admin().delete("/inspections?wafer=a3&at={june(2, 9)}&result=clean").status() == 204
+    reply = ask()
+    expect reply.json_at("wafers") == `{"touched":4,"damaged":1,"cleared":0,"at_risk":3}`
+    expect reply.json_at("hold")
+      == `[{"lot":"A","size":2,"wafers":["a3"]},{"lot":"B","size":4,"wafers":["a1"]}]`
+  })
+}
+
+test "a wafer that left twice is recalled by its latest departure, even if it stayed no time" {
+  with_two_days(() => {
+    arrived(june(3, 8), "R", "a4")
+    departed(june(3, 8), "R", "a4")
+    expect ask().json_at("recall")
+      == `[{"lot":"R","left":"2026-06-03T08:00:00.000Z","wafers":["a4"]}]`
+  })
+}
+
+fn names_in(list: Str) -> List<Text> {
+  json.parse(ask().body).at(list).items().map(entry => {
+    entry.at("wafers").items().map(name => name.text()).join(" ")
+  })
+}
+
+test "names and lots are in order of their bytes, and departures in order of time first" {
+  with_server(() => {
+    for lot in ["b", "É", "C"] {
+      arrived(june(1, 8), lot, ["w2", "é", "w10", "Z", "x", "y"].map(name => name + lot).join(" "))
+      polished(june(1, 9), lot)
+      departed(june(1, 11), lot, "y{lot} x{lot}")
+    }
+
+    arrived(june(1, 8), "z", "first")
+    polished(june(1, 9), "z")
+    departed(june(1, 10), "z", "first")
+    expect names_in("hold") == ["ZC w10C w2C éC", "Zb w10b w2b éb", "ZÉ w10É w2É éÉ"]
+    expect names_in("recall") == ["first", "xC yC", "xb yb", "xÉ yÉ"]
   })
 }
 
@@ -71,6 +124,10 @@ test "wafers that have left still count, and a damaged one keeps its first scrat
     inspected(june(3, 9), "scratched", "a2")
     reply = ask()
     expect reply.json_at("wafers") == before.json_at("wafers")
+    expect reply.json_at("hold") == "[]"
+    expect reply.json_at("recall")
+      == `[{"lot":"A","left":"2026-06-02T12:00:00.000Z","wafers":["a4"]},`
+        + `{"lot":"B","left":"2026-06-03T07:00:00.000Z","wafers":["a1"]}]`
     expect reply.json_at("damaged")
       == `[{"wafer":"a2","found":"2026-06-02T10:00:00.000Z","implicated":true}]`
   })
@@ -82,6 +139,9 @@ test "handling at the moment of a move touches the wafer that joins, and not the
     polished(june(2, 12), "A")
     reply = ask("from={june(2, 11)}")
     expect reply.json_at("wafers") == `{"touched":6,"damaged":1,"cleared":0,"at_risk":5}`
+    expect reply.json_at("hold")
+      == `[{"lot":"A","size":2,"wafers":["a3"]},{"lot":"B","size":4,"wafers":["a1","b1","b2","b3"]}]`
+    expect reply.json_at("recall") == "[]"
     expect reply.json_at("damaged.0.implicated") == "false"
   })
 }
@@ -109,7 +169,8 @@ test "unknown equipment and bad questions are refused" {
 
 test "equipment that touched nothing gets zeros, for as long as it has any record" {
   with_two_days(() => {
-    nothing = `{"wafers":{"touched":0,"damaged":0,"cleared":0,"at_risk":0},"damaged":[]}`
+    nothing = `{"wafers":{"touched":0,"damaged":0,"cleared":0,"at_risk":0},`
+      + `"hold":[],"recall":[],"damaged":[]}`
     expect ask("from={june(5, 0)}").body == nothing
 
     polished(june(1, 7), "A")  // The lot was still empty.

@@ -17,9 +17,7 @@ pub fn Wafer.verdicts(self, log: HandlingLog) -> Map<Equipment, Verdict> {
   claim every equipment: Equipment { result.get(equipment) == @verdict(log, equipment) }
 
   seen = Findings.of(@inspections)
-  is_damaged = seen is :damaged(_, _)
-  telling: Verdict = if is_damaged { :implicated } else { :clean }
-  otherwise: Verdict = if is_damaged { :damaged_elsewhere } else { :uninspected }
+  (telling, otherwise) = possible_verdicts(seen)
 
   var verdicts = Map<Equipment, Verdict>()
   journey = log.journey(@moves)
@@ -39,6 +37,26 @@ pub fn Wafer.verdicts(self, log: HandlingLog) -> Map<Equipment, Verdict> {
 
     edit verdict = verdicts.get_or_insert(record.equipment, otherwise)
     if seen.bears_on(record.at) { verdict = telling }
+  }
+
+  verdicts
+}
+
+// The verdict if the inspections bear on some of the handling, and the one if they bear on none.
+fn possible_verdicts(seen: Findings) -> (Verdict, Verdict) {
+  if seen is :damaged(_, _) { (:implicated, :damaged_elsewhere) } else { (:clean, :uninspected) }
+}
+
+// Has an entry for each UTC day on which the equipment touched the wafer, by that day's first
+// moment. Its verdict goes by that day's handling alone.
+pub fn Wafer.daily_verdicts(self, log: HandlingLog, equipment: Equipment) -> Map<Moment, Verdict> {
+  seen = Findings.of(@inspections)
+  (telling, otherwise) = possible_verdicts(seen)
+
+  var verdicts = Map<Moment, Verdict>()
+  for at in @times_with(log, equipment) {
+    edit verdict = verdicts.get_or_insert(at.round_down(24h), otherwise)
+    if seen.bears_on(at) { verdict = telling }
   }
 
   verdicts

@@ -3,7 +3,7 @@ import json { Json }
 import ./evidence { Standing, Wafer }
 import ./handling { Equipment }
 import ./lineage { Place }
-import ./tally { Factory }
+import ./tally { Day, Factory }
 
 pub data Totals is Json { touched: Int = 0, damaged: Int = 0, cleared: Int = 0, at_risk: Int = 0 }
 
@@ -16,7 +16,13 @@ pub data Hold { lot: Text, wafers: List<Text> }
 // The at-risk wafers whose latest departure was from this lot at this time.
 pub data Recall is Json { lot: Text, left: Moment, wafers: List<Text> }
 
-pub data Exposure { totals: Totals, hold: List<Hold>, recall: List<Recall>, damaged: List<Damage> }
+pub data Exposure {
+  totals: Totals,
+  hold: List<Hold>,
+  recall: List<Recall>,
+  damaged: List<Damage>,
+  days: List<Day>,
+}
 
 pub fn Exposure.of(factory: Factory, equipment: Equipment) -> Exposure {
   var totals = Totals {}, damaged = List<Damage>(), at_risk = Map<Place, List<Text>>()
@@ -38,7 +44,13 @@ pub fn Exposure.of(factory: Factory, equipment: Equipment) -> Exposure {
   }
 
   damaged.sort_by(each => (each.found, each.wafer[..]))
-  Exposure { totals, hold: to_hold(at_risk), recall: to_recall(at_risk), damaged }
+  Exposure {
+    totals,
+    hold: to_hold(at_risk),
+    recall: to_recall(at_risk),
+    damaged,
+    days: factory.days(equipment),
+  }
 }
 
 fn to_hold(at_risk: Map<Place, List<Text>>) -> List<Hold> {

@@ -56,25 +56,34 @@ pub fn Factory.tally(self) -> Tally {
   Tally { overall, by_equipment }
 }
 
-fn add_each(edit by_equipment: Map<Equipment, Counts>, verdicts: Map<Equipment, Verdict>) {
-  claim every equipment: Equipment {
-    grew_by(
-      counts_in(old by_equipment, equipment),
-      counts_in(by_equipment, equipment),
-      verdicts.get(equipment),
-    )
+// `day` is the first moment of a UTC day.
+pub data Day is Json { day: Moment, wafers: Counts }
+
+// Counts one piece of equipment's wafers for each day that it touched any, earliest first.
+pub fn Factory.days(self, equipment: Equipment) -> List<Day> {
+  var by_day = Map<Moment, Counts>()
+  for wafer in @wafers { add_each(edit by_day, wafer.daily_verdicts(@log, equipment)) }
+
+  var days = by_day.map((day, wafers) => Day { day, wafers })
+  days.sort_by(each => each.day)
+  days
+}
+
+fn add_each<K: Key + Copy + Owned>(edit counts: Map<K, Counts>, verdicts: Map<K, Verdict>) {
+  claim every key: K {
+    grew_by(counts_in(old counts, key), counts_in(counts, key), verdicts.get(key))
   }
 
-  for equipment, verdict in verdicts {
-    invariant every other: Equipment {
+  for key, verdict in verdicts {
+    invariant every other: K {
       grew_by(
-        counts_in(old by_equipment, other),
-        counts_in(by_equipment, other),
+        counts_in(old counts, other),
+        counts_in(counts, other),
         if _rest.has(other) { none } else { verdicts.get(other) },
       )
     }
 
-    by_equipment.get_or_insert(equipment, Counts {}).add(verdict)
+    counts.get_or_insert(key, Counts {}).add(verdict)
   }
 }
 
@@ -94,8 +103,8 @@ pub spec fn Counts.are_within(self, overall: Counts) -> Bool {
   0 <= @implicated <= overall.implicated and 0 <= @clean <= overall.clean
 }
 
-pub spec fn counts_in(by_equipment: Map<Equipment, Counts>, equipment: Equipment) -> Counts {
-  by_equipment.get(equipment) else Counts {}
+pub spec fn counts_in<K: Key>(counts: Map<K, Counts>, key: K) -> Counts {
+  counts.get(key) else Counts {}
 }
 
 spec fn grew_by(before: Counts, after: Counts, verdict: Verdict?) -> Bool {

@@ -7,6 +7,7 @@ import server/verbs { Verbs }
 import /src/core/exposure { Damage, Exposure, Recall, Totals }
 import /src/core/handling { Equipment, Kind }
 import /src/core/names { Name }
+import /src/core/tally { Day }
 import /src/records { Period }
 import ./analyses
 
@@ -24,6 +25,7 @@ data Answer is Json {
   hold: List<LotToHold>,
   recall: List<Recall>,
   damaged: List<Damage>,
+  days: List<Day>,
 }
 
 fn show_exposure(_: SignedIn<Text>, request: http.Request, question: Question) -> Answer {
@@ -49,5 +51,11 @@ fn show_exposure(_: SignedIn<Text>, request: http.Request, question: Question) -
 fn answer(take found: Exposure, sizes: Map<Text, Int>) -> Answer {
   hold =
     found.hold.map(each => LotToHold { lot: each.lot, size: sizes[each.lot], wafers: each.wafers })
-  Answer { wafers: found.totals, hold, recall: found.recall, damaged: found.damaged }
+  Answer {
+    wafers: found.totals,
+    hold,
+    recall: found.recall,
+    damaged: found.damaged,
+    days: found.days,
+  }
 }

@@ -45,13 +45,25 @@ const path: Str = "/exposure?kind=station&name=CMP-2"
 
 fn ask(period: Str = "") -> Reply { admin().get("{path}&{period}") }
 
+// Each is shown with its touched, damaged, clean, uninspected and implicated counts.
+fn days_in(reply: Reply) -> List<Text> {
+  json.parse(reply.body).at("days").items().map(day => {
+    names = ["touched", "damaged", "clean", "uninspected", "implicated"]
+    "{day.at("day").text()} {names.map(name => "{day.at("wafers").at(name).int()}").join("/")}"
+  })
+}
+
 test "a clean result doesn't clear a wafer that the station had again" {
   with_two_days(() => {
     expect ask().body
       == `{"wafers":{"touched":4,"damaged":1,"cleared":1,"at_risk":2},`
         + `"hold":[{"lot":"B","size":4,"wafers":["a1"]}],`
         + `"recall":[{"lot":"A","left":"2026-06-02T12:00:00.000Z","wafers":["a4"]}],`
-        + `"damaged":[{"wafer":"a2","lot":"A","found":"2026-06-02T10:00:00.000Z","implicated":true}]}`
+        + `"damaged":[{"wafer":"a2","lot":"A","found":"2026-06-02T10:00:00.000Z","implicated":true}],`
+        + `"days":[{"day":"2026-06-01T00:00:00.000Z",`
+        + `"wafers":{"touched":4,"damaged":1,"clean":2,"uninspected":1,"implicated":0}},`
+        + `{"day":"2026-06-02T00:00:00.000Z",`
+        + `"wafers":{"touched":4,"damaged":1,"clean":1,"uninspected":2,"implicated":1}}]}`
     expect admin().get("/suspects").int_at("suspects.0.wafers.clean") == 2
   })
 }
@@ -62,6 +74,7 @@ test "equipment that isn't ranked in a period is still answered for" {
     reply = ask("to={june(2, 9)}")
     expect reply.json_at("wafers") == `{"touched":4,"damaged":1,"cleared":2,"at_risk":1}`
     expect reply.json_at("hold") == "[]" and reply.json_at("recall") == ask().json_at("recall")
+    expect days_in(reply) == ["{june(1, 0)} 4/1/2/1/0"]
     expect reply.json_at("damaged.0.implicated") == "false"
   })
 }
@@ -82,6 +95,7 @@ test "a wafer that has come back is held, and withdrawn reports don't count" {
     expect reply.json_at("wafers") == `{"touched":4,"damaged":1,"cleared":0,"at_risk":3}`
     expect reply.json_at("hold")
       == `[{"lot":"A","size":2,"wafers":["a3"]},{"lot":"B","size":4,"wafers":["a1"]}]`
+    expect days_in(reply) == ["{june(1, 0)} 4/1/1/2/0", "{june(2, 0)} 4/1/0/3/1"]
   })
 }
 
@@ -123,7 +137,7 @@ test "wafers that have left still count, and a damaged one keeps its first scrat
     departed(june(3, 8), "A", "a2")
     inspected(june(3, 9), "scratched", "a2")
     reply = ask()
-    expect reply.json_at("wafers") == before.json_at("wafers")
+    expect reply.json_at("wafers") == before.json_at("wafers") and days_in(reply) == days_in(before)
     expect reply.json_at("hold") == "[]"
     expect reply.json_at("recall")
       == `[{"lot":"A","left":"2026-06-02T12:00:00.000Z","wafers":["a4"]},`
@@ -142,7 +156,24 @@ test "handling at the moment of a move touches the wafer that joins, and not the
     expect reply.json_at("hold")
       == `[{"lot":"A","size":2,"wafers":["a3"]},{"lot":"B","size":4,"wafers":["a1","b1","b2","b3"]}]`
     expect reply.json_at("recall") == "[]"
+    expect days_in(reply) == ["{june(2, 0)} 6/1/0/5/0"]
     expect reply.json_at("damaged.0.implicated") == "false"
+  })
+}
+
+test "a day runs from midnight UTC to a microsecond before the next, within the period" {
+  with_server(() => {
+    arrived("1970-01-01T00:00:00Z", "A", "w")
+    for at in ["2026-06-01T23:59:59.999999Z", "2026-06-03T01:00:00+02:00", "1970-01-01T00:00:00Z"] {
+      polished(at, "A")
+    }
+
+    polished(june(2, 0), "A")
+    inspected(june(2, 0), "clean", "w")
+    expect days_in(ask())
+      == ["1970-01-01T00:00:00.000Z 1/0/1/0/0", "{june(1, 0)} 1/0/1/0/0", "{june(2, 0)} 1/0/1/0/0"]
+    expect days_in(ask("from={june(2, 1)}")) == ["{june(2, 0)} 1/0/0/1/0"]
+    expect ask("from=0000-01-01T00:00:00Z&to=9999-12-31T23:59:59Z").body == ask().body
   })
 }
 
@@ -170,7 +201,7 @@ test "unknown equipment and bad questions are refused" {
 test "equipment that touched nothing gets zeros, for as long as it has any record" {
   with_two_days(() => {
     nothing = `{"wafers":{"touched":0,"damaged":0,"cleared":0,"at_risk":0},`
-      + `"hold":[],"recall":[],"damaged":[]}`
+      + `"hold":[],"recall":[],"damaged":[],"days":[]}`
     expect ask("from={june(5, 0)}").body == nothing
 
     polished(june(1, 7), "A")  // The lot was still empty.

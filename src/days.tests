@@ -47,6 +47,17 @@ pub fn draw(edit rng: random.Rng) -> List<Event> {
   day
 }
 
+// Where an hour of a drawn day falls when that's stretched over four days. Every third is midnight.
+pub fn stretched(at: Int) -> Int { (at - 9) * 8 }
+
+pub fn stretch(day: [Event]) -> List<Event> {
+  day.map(event => match event {
+    :moved(at, wafer, from, to) => Event.moved(stretched(at), wafer, from, to)
+    :handled(at, lot, kind, name) => Event.handled(stretched(at), lot, kind, name)
+    :inspected(at, wafer, result) => Event.inspected(stretched(at), wafer, result)
+  })
+}
+
 pub fn try_move(at: Int, wafer: Str, from: Text?, to: Text?) -> Text {
   match (from, to) {
     (none, some(lot)) => scenes.arrive(at, lot, wafer)

@@ -2,7 +2,7 @@ import json
 import random
 import server/scenarios { anonymous }
 import ./days
-import ./model { Event, Hours }
+import ./model { Event, Hours, ModelExposure }
 import ./scenes { add_account, admin, hour, lot_report, with_server }
 
 with scenarios
@@ -43,9 +43,13 @@ test "an engineer can read the records, and a stranger can't" {
   })
 }
 
-fn ask(period: Hours, limit: Int = 20) -> json.Doc {
+fn query(period: Hours) -> Text {
   (from, to) = (period.from.map(at => hour(at)) else "", period.to.map(at => hour(at)) else "")
-  json.parse(admin().get("/suspects?from={from}&to={to}&limit={limit}").body)
+  "from={from}&to={to}"
+}
+
+fn ask(period: Hours, limit: Int = 20) -> json.Doc {
+  json.parse(admin().get("/suspects?{query(period)}&limit={limit}").body)
 }
 
 fn equipment(node: json.Node) -> Text { "{node.at("kind").text()} {node.at("name").text()}" }
@@ -113,6 +117,86 @@ test "in any period, a suggested wafer's journey has the suspect that it tests a
           expect suspects[..2].filter(suspect => met.has(suspect))
             == [equipment(suggestion.at("tests"))]
         }
+      }
+    }
+  })
+}
+
+// ## Exposure
+
+fn hour_of(node: json.Node) -> Int {
+  text = node.text()
+  for at in -72..24 {
+    if hour(at) == text { return at }
+  }
+
+  panic("{text} isn't one of the drawn hours")
+}
+
+fn names(entry: json.Node) -> List<Text> { entry.at("wafers").items().map(name => name.text()) }
+
+fn read_exposure(answer: json.Doc) -> ModelExposure {
+  ModelExposure {
+    totals: ["touched", "damaged", "cleared", "at_risk"].map(
+      name => answer.at("wafers").at(name).int()
+    ),
+    hold: answer.at("hold")
+      .items()
+      .map(each => (each.at("lot").text(), each.at("size").int(), names(each))),
+    recall: answer.at("recall")
+      .items()
+      .map(each => (each.at("lot").text(), hour_of(each.at("left")), names(each))),
+    damaged: answer.at("damaged").items().map(each => {
+      (wafer, lot) = (each.at("wafer").text(), each.at("lot").opt_text())
+      (wafer, lot, hour_of(each.at("found")), each.at("implicated").bool())
+    }),
+    days: answer.at("days")
+      .items()
+      .map(each => (hour_of(each.at("day")), counts(each.at("wafers")))),
+  }
+}
+
+fn check_exposures(events: [Event], period: Hours) {
+  suspects = ask(period)
+  known = events.filter_map(event => if event is :handled(_, _, kind, name) {
+    (copy kind, copy name)
+  } else {
+    none
+  })
+
+  for (kind, name) in Set.of(known) {
+    reply = admin().get("/exposure?kind={kind}&name={name}&{query(period)}")
+    answer = read_exposure(json.parse(reply.body))
+    expect answer == model.exposure(events, period, "{kind} {name}")
+
+    // These don't rely on the model.
+    named = (answer.hold + answer.recall).flat_map(entry => entry.2)
+    expect named.size == Set.of(named).size == answer.totals[3]
+    expect answer.totals[0] == answer.totals[1..].sum()
+    implicated = answer.damaged.count(each => each.3)
+    match suspects.at("suspects").items().first_where(each => equipment(each) == "{kind} {name}") {
+      some(suspect) => {
+        ranked = counts(suspect.at("wafers"))
+        expect ranked[..2] == answer.totals[..2] and ranked[4] == implicated
+      }
+      none => expect implicated == 0
+    }
+  }
+}
+
+test "every exposure agrees with the model and with the suspects, over several days" {
+  set_time_limit(120s)
+  with_server(() => {
+    var rng = random.new(each(40..60))
+    events = days.stretch(days.draw(edit rng))
+    days.report(events, edit rng)
+    check_exposures(events, Hours {})
+    for _ in 0..2 {
+      first = rng.below(days.hours)
+      (from, to) =
+        (days.stretched(first), days.stretched(first + 1 + rng.below(days.hours - first)))
+      for period in [Hours { from }, Hours { to }, Hours { from, to }] {
+        check_exposures(events, period)
       }
     }
   })

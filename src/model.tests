@@ -18,12 +18,19 @@ fn Hours.has(self, at: Int) -> Bool { (@from else at) <= at < (@to else at + 1) 
 pub data ModelWafer {
   name: Text,
   lot: Text? = none,
+  departure: (Int, Text)? = none,
   journey: List<Text> = [],
   touched_by: Set<Text> = Set(),
   since_last_look: Set<Text> = Set(),
   cleared: Set<Text> = Set(),
   blamed: Set<Text> = Set(),
   is_scratched: Bool = false,
+  found: Int? = none,
+}
+
+fn ModelWafer.move(edit self, at: Int, to: Text?) {
+  @departure = if to is none and @lot is some(lot) { (at, copy lot) } else { none }
+  @lot = to
 }
 
 fn ModelWafer.handle(edit self, equipment: Str, is_in_period: Bool) {
@@ -33,9 +40,10 @@ fn ModelWafer.handle(edit self, equipment: Str, is_in_period: Bool) {
   @since_last_look.add(equipment)
 }
 
-fn ModelWafer.inspect(edit self, is_scratched: Bool) {
+fn ModelWafer.inspect(edit self, at: Int, is_scratched: Bool) {
   if @is_scratched { return }
   @is_scratched = is_scratched
+  if is_scratched { @found = at }
   if is_scratched { @blamed = @since_last_look } else { @cleared = @touched_by }
   @since_last_look = Set()
 }
@@ -44,11 +52,11 @@ pub fn play(day: [Event], period: Hours) -> List<ModelWafer> {
   var wafers = Map<Text, ModelWafer>()
   for event in day {
     match event {
-      :moved(_, name, _, to) => wafers.get_or_insert(name, ModelWafer { name }).lot = to
+      :moved(at, name, _, to) => wafers.get_or_insert(name, ModelWafer { name }).move(at, to)
       :handled(at, lot, kind, name) => for _, edit wafer in wafers {
         if wafer.lot == lot { wafer.handle("{kind} {name}", period.has(at)) }
       }
-      :inspected(_, name, result) => wafers[name].inspect(result == "scratched")
+      :inspected(at, name, result) => wafers[name].inspect(at, result == "scratched")
     }
   }
 
@@ -78,23 +86,31 @@ pub fn totals(wafers: [ModelWafer]) -> List<Int> {
   ]
 }
 
+fn counts_for(wafers: [ModelWafer], equipment: Str) -> List<Int> {
+  touched = wafers.filter(wafer => wafer.touched_by.has(equipment))
+  [
+    touched.size,
+    touched.count(wafer => wafer.is_scratched),
+    touched.count(wafer => wafer.is_clean_for(equipment)),
+    touched.count(wafer => wafer.is_uninspected_for(equipment)),
+    touched.count(wafer => wafer.blamed.has(equipment)),
+  ]
+}
+
 pub fn suspects(wafers: [ModelWafer]) -> List<ModelSuspect> {
   all_blaming = wafers.count(wafer => wafer.blamed.size > 0)
   all_clean = max(wafers.count(wafer => not wafer.is_scratched and wafer.cleared.size > 0), 1)
 
   var found = List<ModelSuspect>()
   for name in Set.of(wafers.flat_map(wafer => wafer.journey)) {
-    touched = wafers.filter(wafer => wafer.touched_by.has(name))
-    damaged = touched.count(wafer => wafer.is_scratched)
-    clean = touched.count(wafer => wafer.is_clean_for(name))
-    uninspected = touched.count(wafer => wafer.is_uninspected_for(name))
-    blaming = touched.count(wafer => wafer.blamed.has(name))
+    counts = counts_for(wafers, name)
+    (clean, blaming) = (counts[2], counts[4])
     if blaming == 0 { continue }
     found.push(ModelSuspect {
       name,
       points: blaming * all_clean - clean * all_blaming,
       score: F64(blaming) / F64(all_blaming) - F64(clean) / F64(all_clean),
-      counts: [touched.size, damaged, clean, uninspected, blaming],
+      counts,
     })
   }
 
@@ -123,4 +139,58 @@ fn doubt(wafer: ModelWafer, rivals: [ModelSuspect]) -> Int {
   rivals
     .filter(rival => rival.points > 0 and wafer.is_uninspected_for(rival.name))
     .sum(rival => rival.points)
+}
+
+// ## The wafers that one piece of equipment has put at risk
+
+// `totals` has the touched, damaged, cleared and at-risk counts. The lists have the fields of the
+// answer's entries in the same order, with times in hours.
+pub data ModelExposure {
+  totals: List<Int>,
+  hold: List<(Text, Int, List<Text>)>,
+  recall: List<(Text, Int, List<Text>)>,
+  damaged: List<(Text, Text?, Int, Bool)>,
+  days: List<(Int, List<Int>)>,
+}
+
+pub fn exposure(events: [Event], period: Hours, equipment: Str) -> ModelExposure {
+  wafers = play(events, period).sorted_by(wafer => wafer.name[..])
+  touched = wafers.filter(wafer => wafer.touched_by.has(equipment))
+  unharmed = touched.filter(wafer => not wafer.is_scratched)
+  at_risk = unharmed.filter(wafer => wafer.since_last_look.has(equipment))
+
+  hold = Set.of(at_risk.filter_map(wafer => wafer.lot)).keys().sorted().map(lot => {
+    names = at_risk.filter(wafer => wafer.lot == lot).map(wafer => copy wafer.name)
+    (copy lot, wafers.count(wafer => wafer.lot == lot), names)
+  })
+
+  recall = Set.of(at_risk.filter_map(wafer => wafer.departure)).keys().sorted().map(departure => {
+    names = at_risk.filter(wafer => wafer.departure == departure).map(wafer => copy wafer.name)
+    (copy departure.1, departure.0, names)
+  })
+
+  damaged = touched.filter_map(wafer => {
+    (copy wafer.name, copy wafer.lot, try wafer.found, wafer.blamed.has(equipment))
+  })
+
+  ModelExposure {
+    totals: [touched.size, damaged.size, unharmed.size - at_risk.size, at_risk.size],
+    hold,
+    recall,
+    damaged: damaged.sorted_by(each => each.2),
+    days: daily_counts(events, period, equipment),
+  }
+}
+
+// It plays everything again for each day, with that day's part of the period as the period.
+fn daily_counts(events: [Event], period: Hours, equipment: Str) -> List<(Int, List<Int>)> {
+  var days = List<(Int, List<Int>)>()
+  for midnight in -72..24 by 24 {
+    from = max(midnight, period.from else midnight)
+    to = min(midnight + 24, period.to else midnight + 24)
+    counts = counts_for(play(events, Hours { from, to }), equipment)
+    if counts[0] > 0 { days.push((midnight, counts)) }
+  }
+
+  days
 }

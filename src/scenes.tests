@@ -2,6 +2,7 @@
 // clock. That clock starts at 09:00 on 2027-03-01.
 import json
 import keys { FakeKeys }
+import time
 import server/db { Schema }
 import server/scenarios { Reply, TestClient, as_user }
 import server/test_db
@@ -29,8 +30,11 @@ pub fn add_account(name: Str, role: Str) -> TestClient {
   with_token(name, admin().post("/accounts/{id}/token", "").text_at("token"))
 }
 
-// An hour of the day before the scene.
-pub fn hour(n: Int) -> Text { "2027-02-28T{n.zero_pad(2)}:00:00.000Z" }
+// An hour of the day before the scene, or of an earlier day if it's negative.
+pub fn hour(n: Int) -> Text {
+  midnight = time.parse("2027-02-28T00:00:00Z") else panic("that's a valid time")
+  "{midnight + 1h * n}"
+}
 
 // Returns the status, and for a refusal its code and field too, as in "409 moved_later wafers[0]".
 pub fn outcome(reply: Reply) -> Text {

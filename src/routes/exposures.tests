@@ -1,4 +1,5 @@
 import keys { KeyChecks }
+import tasks
 import server/scenarios { Reply, anonymous }
 import /src/scenes { admin, outcome, with_server }
 
@@ -223,5 +224,52 @@ test "every role may ask, and a stranger can't" {
     }
 
     expect anonymous().get(path).status() == 401
+  })
+}
+
+test "a hold list and its lots' sizes see the same reports" {
+  with_two_days(() => {
+    before = ask().body
+    turn = each(0..6)
+    answers = tasks.map_index(6, i => {
+      if i == turn { departed(june(3, 8), "B", "a1 b1 b2 b3") }
+      ask().body
+    })
+
+    after = ask().body
+    expect after != before and answers[turn] == after
+    expect answers.all(each => each == before or each == after)
+  })
+}
+
+test "whatever fails, an exposure is complete or refused, and later ones get their turns" {
+  set_time_limit(5m)
+  with_two_days(() => {
+    right = ask().body
+    for reply in simulate(() => tasks.map_index(analyses.at_once, _ => ask())) {
+      if reply.end is :status(status) and status < 500 { expect reply.body == right }
+    }
+
+    expect ask().body == right
+  })
+}
+
+test "an exposure takes turns with rankings, and has their time limits" {
+  set_time_limit(120s)
+  with_two_days(() => {
+    // These leave a connection open for each turn, since a new one would give up much sooner.
+    before = tasks.map_index(analyses.at_once, _ => ask().body)[0]
+    scenarios.set_peer("sql", :stall)
+    (running, waiting) = each((path, "/suspects"), ("/suspects", path))
+    ends = tasks.map_index(analyses.at_once + 1, i => {
+      if i == analyses.at_once { scenarios.wait(1s) }
+      began = Clock.monotonic()
+      reply = admin().with_timeout(5m).get(if i < analyses.at_once { running } else { waiting })
+      (reply.status(), (Clock.monotonic() - began).seconds())
+    })
+
+    expect ends == [(504, 120), (504, 120), (503, 60)]
+    scenarios.set_peer("sql", :ok)
+    expect ask().body == before
   })
 }

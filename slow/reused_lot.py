@@ -38,6 +38,10 @@ def main():
             counts = timed(f"hour {hour}", lambda: call("GET", path))["wafers"]
             assert counts["touched"] == counts["clean"] == 60, counts
 
+            path = f"/exposure?kind=station&name=S0&from={at(hour)}&to={at(hour + 1)}"
+            counts = timed("its exposure", lambda: call("GET", path))["wafers"]
+            assert counts["touched"] == counts["cleared"] == 60, counts
+
         for n in (0, WAFERS - 1):
             journey = timed(f"wafer {n}", lambda: call("GET", f"/journey?wafer=W{n}"))
             assert [step["name"] for step in journey["handlings"]] == [f"S{i}" for i in range(20)]

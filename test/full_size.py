@@ -2,20 +2,11 @@
 """Runs the built server on a factory as large as one analysis allows, with one bad carrier."""
 import random
 from collections import Counter
-from concurrent.futures import ThreadPoolExecutor
 
-from serving import at, call, running_server, timed
+from serving import BATCH, at, call, running_server, send, timed
 
 LOTS, WAFERS_PER_LOT, STEPS = 1000, 25, 500  # Each step has a carrier and a station.
-BATCH = 10_000
 BAD_CARRIER, BAD_STEPS = "C7", range(200, 220)
-
-
-def send(name, records):
-    batches = [records[i : i + BATCH] for i in range(0, len(records), BATCH)]
-    with ThreadPoolExecutor(4) as senders:
-        receipts = senders.map(lambda batch: call("POST", f"/{name}", {name: batch}), batches)
-        assert sum(receipt["added"] for receipt in receipts) == len(records)
 
 
 def run_factory():

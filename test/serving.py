@@ -5,10 +5,12 @@ import subprocess
 import time
 import urllib.error
 import urllib.request
+from concurrent.futures import ThreadPoolExecutor
 from contextlib import contextmanager
 from datetime import datetime, timedelta, timezone
 
 TOKEN = "a token for the test scripts"
+BATCH = 10_000
 
 
 def exchange(method, path, body=None):
@@ -27,6 +29,13 @@ def call(method, path, body=None, status=200):
     answered, reply = exchange(method, path, body)
     assert answered == status, (method, path, answered, str(reply)[:300])
     return reply
+
+
+def send(name, records):
+    batches = [records[i : i + BATCH] for i in range(0, len(records), BATCH)]
+    with ThreadPoolExecutor(4) as senders:
+        receipts = senders.map(lambda batch: call("POST", f"/{name}", {name: batch}), batches)
+        assert sum(receipt["added"] for receipt in receipts) == len(records)
 
 
 def timed(label, work):

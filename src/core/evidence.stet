@@ -50,11 +50,25 @@ fn possible_verdicts(seen: Findings) -> (Verdict, Verdict) {
 // Has an entry for each UTC day on which the equipment touched the wafer, by that day's first
 // moment. Its verdict goes by that day's handling alone.
 pub fn Wafer.daily_verdicts(self, log: HandlingLog, equipment: Equipment) -> Map<Moment, Verdict> {
+  claim every day: Moment { result.get(day) == @verdict_on(log, equipment, day) }
+
   seen = Findings.of(@inspections)
   (telling, otherwise) = possible_verdicts(seen)
 
   var verdicts = Map<Moment, Verdict>()
-  for at in @times_with(log, equipment) {
+  times = @times_with(log, equipment)
+  for index, at in times {
+    invariant every day: Moment {
+      verdicts.get(day)
+        == if any past in times[..index] { is_on(past, day) and seen.bears_on(past) } {
+          some(telling)
+        } else if any past in times[..index] { is_on(past, day) } {
+          some(otherwise)
+        } else {
+          none
+        }
+    }
+
     edit verdict = verdicts.get_or_insert(at.round_down(24h), otherwise)
     if seen.bears_on(at) { verdict = telling }
   }
@@ -71,6 +85,15 @@ pub type Standing =
 
 // It's none if the equipment never touched the wafer.
 pub fn Wafer.standing(self, log: HandlingLog, equipment: Equipment) -> Standing? {
+  claim (result is not none) == @passed_through(log, equipment)
+  claim (result is some(:damaged(_, _))) == @is_damaged(log, equipment)
+  claim (result is some(:cleared)) == @is_cleared(log, equipment)
+  claim (result is some(:at_risk)) == @is_at_risk(log, equipment)
+  claim if result is some(:damaged(found, is_implicated)) {
+    findings.is_first_scratch(@inspections, found)
+      and is_implicated == (@verdict(log, equipment) is some(:implicated))
+  }
+
   times = @times_with(log, equipment)
   last = try times.max()
   seen = Findings.of(@inspections)
@@ -82,6 +105,12 @@ pub fn Wafer.standing(self, log: HandlingLog, equipment: Equipment) -> Standing?
 }
 
 fn Wafer.times_with(self, log: HandlingLog, equipment: Equipment) -> List<Moment> {
+  claim every at: Moment {
+    result.has(at) == any record: Handling {
+      @inherits(log, record) and record.equipment == equipment and record.at == at
+    }
+  }
+
   log.journey(@moves)
     .filter_map(record => if record.equipment == equipment { record.at } else { none })
 }
@@ -125,6 +154,82 @@ pub spec fn Wafer.overall_verdict(self, log: HandlingLog) -> Verdict? {
   if any equipment: Equipment { @implicates(log, equipment) } { return :implicated }
   if findings.is_scratched(@inspections) { return :damaged_elsewhere }
   if any equipment: Equipment { @vouches_for(log, equipment) } { :clean } else { :uninspected }
+}
+
+pub spec fn is_on(at: Moment, day: Moment) -> Bool { at.round_down(24h) == day }
+
+// The verdict if only that day's handling counted.
+pub spec fn Wafer.verdict_on(
+  self,
+  log: HandlingLog,
+  equipment: Equipment,
+  day: Moment,
+) -> Verdict? {
+  if not any record: Handling { @met_on(log, equipment, day, record) } { return none }
+  if any record: Handling {
+    @met_on(log, equipment, day, record) and findings.may_have_scratched(@inspections, record.at)
+  } {
+    return :implicated
+  }
+
+  if findings.is_scratched(@inspections) { return :damaged_elsewhere }
+  if any record: Handling {
+    @met_on(log, equipment, day, record) and findings.did_no_harm(@inspections, record.at)
+  } {
+    :clean
+  } else {
+    :uninspected
+  }
+}
+
+spec fn Wafer.met_on(
+  self,
+  log: HandlingLog,
+  equipment: Equipment,
+  day: Moment,
+  record: Handling,
+) -> Bool {
+  @inherits(log, record) and record.equipment == equipment and is_on(record.at, day)
+}
+
+// That's the verdict that a ranking would give, with that day as its period.
+pub proof fn a_day_is_a_period(
+  wafer: Wafer,
+  log: HandlingLog,
+  that_day: HandlingLog,
+  equipment: Equipment,
+  day: Moment,
+) {
+  require every record: Handling {
+    that_day.has(record) == (log.has(record) and is_on(record.at, day))
+  }
+
+  claim wafer.verdict_on(log, equipment, day) == wafer.verdict(that_day, equipment)
+}
+
+pub spec fn Wafer.is_damaged(self, log: HandlingLog, equipment: Equipment) -> Bool {
+  @passed_through(log, equipment) and findings.is_scratched(@inspections)
+}
+
+// It was never found scratched, and one inspection came at or after all of the equipment's
+// handling.
+pub spec fn Wafer.is_cleared(self, log: HandlingLog, equipment: Equipment) -> Bool {
+  @passed_through(log, equipment)
+    and not findings.is_scratched(@inspections)
+    and any seen in @inspections {
+      every record: Handling {
+        if @inherits(log, record) and record.equipment == equipment { record.at <= seen.at }
+      }
+    }
+}
+
+// It was never found scratched, and the equipment has had it since anyone last looked.
+pub spec fn Wafer.is_at_risk(self, log: HandlingLog, equipment: Equipment) -> Bool {
+  not findings.is_scratched(@inspections) and any record: Handling {
+    @inherits(log, record)
+      and record.equipment == equipment
+      and every seen in @inspections { seen.at < record.at }
+  }
 }
 
 // Nothing is blamed for a scratch that was seen before it had the wafer.

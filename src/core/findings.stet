@@ -17,6 +17,7 @@ pub type Findings =
 
 pub fn Findings.of(inspections: [Inspection]) -> Findings {
   claim (result is :damaged(_, _)) == is_scratched(inspections)
+  claim if result is :damaged(_, found) { is_first_scratch(inspections, found) }
   claim (result is :uninspected) == inspections.is_empty()
   claim every at: Moment {
     result.bears_on(at) == (may_have_scratched(inspections, at) or did_no_harm(inspections, at))
@@ -47,6 +48,11 @@ pub fn Findings.bears_on(self, at: Moment) -> Bool {
 
 pub spec fn is_scratched(inspections: [Inspection]) -> Bool {
   any each in inspections { each.result == :scratched }
+}
+
+pub spec fn is_first_scratch(inspections: [Inspection], at: Moment) -> Bool {
+  (any each in inspections { each.result == :scratched and each.at == at })
+    and every each in inspections { each.result == :clean or at <= each.at }
 }
 
 // No scratch had been seen before then, and every inspection from then on saw one or followed one.

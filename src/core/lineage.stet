@@ -88,11 +88,28 @@ pub type Place = in_lot(lot: Text) | left(at: Moment, lot: Text)
 
 // It's none if the wafer has never been in a lot.
 pub fn place(moves: [Move]) -> Place? {
+  claim (result is none) == every move in moves { move.lot is none }
+  claim every each: Place { (result == each) == is_at(moves, each) }
+
   for index, move in reverse moves {
+    invariant every later in index..moves.size { moves[later].lot is none }
+
     lot = move.lot else continue
     departure = moves.get(index + 1) else return :in_lot(lot)
     return :left(departure.at, lot)
   }
 
   none
+}
+
+// Its latest move was into that lot, or it left that lot then and hasn't joined one since.
+pub spec fn is_at(moves: [Move], place: Place) -> Bool {
+  match place {
+    :in_lot(lot) => moves.last()?.lot == lot
+    :left(at, lot) => any i in 1..moves.size {
+      moves[i - 1].lot == lot
+        and moves[i].at == at
+        and every later in i..moves.size { moves[later].lot is none }
+    }
+  }
 }

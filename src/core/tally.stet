@@ -61,8 +61,18 @@ pub data Day is Json { day: Moment, wafers: Counts }
 
 // Counts one piece of equipment's wafers for each day that it touched any, earliest first.
 pub fn Factory.days(self, equipment: Equipment) -> List<Day> {
+  claim are_days_of(result, self, equipment)
+
   var by_day = Map<Moment, Counts>()
-  for wafer in @wafers { add_each(edit by_day, wafer.daily_verdicts(@log, equipment)) }
+  for index, wafer in @wafers {
+    invariant every day: Moment {
+      are_counts_on(counts_in(by_day, day), day, equipment, @wafers[..index], @log)
+    }
+
+    invariant every _, counts in by_day { counts.touched > 0 }
+
+    add_each(edit by_day, wafer.daily_verdicts(@log, equipment))
+  }
 
   var days = by_day.map((day, wafers) => Day { day, wafers })
   days.sort_by(each => each.day)
@@ -137,4 +147,34 @@ pub spec fn are_totals_of(counts: Counts, wafers: [Wafer], log: HandlingLog) -> 
     and counts.clean == wafers.count(wafer => wafer.overall_verdict(log) is some(:clean))
     and counts.uninspected
       == wafers.count(wafer => wafer.overall_verdict(log) is some(:uninspected))
+}
+
+// Each day on which the equipment touched a wafer is there once, with its own counts, in order.
+pub spec fn are_days_of(days: [Day], factory: Factory, equipment: Equipment) -> Bool {
+  (every each in days {
+    each.wafers.touched > 0
+      and are_counts_on(each.wafers, each.day, equipment, factory.wafers, factory.log)
+  })
+    and (every day: Moment {
+      factory.wafers.count(wafer => wafer.verdict_on(factory.log, equipment, day) is not none) == 0
+        or any each in days { each.day == day }
+    })
+    and days.all_distinct(each => each.day)
+    and days.sorted((a, b) => a.day < b.day)
+}
+
+spec fn are_counts_on(
+  counts: Counts,
+  day: Moment,
+  equipment: Equipment,
+  wafers: [Wafer],
+  log: HandlingLog,
+) -> Bool {
+  counts.touched == wafers.count(wafer => wafer.verdict_on(log, equipment, day) is not none)
+    and counts.touched == counts.damaged + counts.clean + counts.uninspected
+    and counts.implicated
+      == wafers.count(wafer => wafer.verdict_on(log, equipment, day) is some(:implicated))
+    and counts.clean == wafers.count(wafer => wafer.verdict_on(log, equipment, day) is some(:clean))
+    and counts.uninspected
+      == wafers.count(wafer => wafer.verdict_on(log, equipment, day) is some(:uninspected))
 }

@@ -7,8 +7,8 @@ import server/verbs { Verbs }
 import /src/core/exposure { Damage, Exposure, Recall, Totals }
 import /src/core/handling { Equipment, Kind }
 import /src/core/names { Name }
-import /src/core/tally { Day }
-import /src/records { Period }
+import /src/core/tally { Day, Factory }
+import /src/records { Records }
 import ./analyses
 
 pub fn add_routes(edit router: http.Router<Text>) {
@@ -29,6 +29,29 @@ data Answer is Json {
 }
 
 fn show_exposure(_: SignedIn<Text>, request: http.Request, question: Question) -> Answer {
+  // It only loads for equipment that's known, and for the equipment and period in the question.
+  claim before records.load_touched(_, wanted, asked, _) {
+    question.is_about(wanted)
+      and asked.from == question.from
+      and asked.to == question.to
+      and records.has_any_handling(equipment: wanted) returned true
+  }
+
+  // The reply is all of the exposure for what was loaded, with the sizes that the database counted.
+  claim before assess(given, wanted) {
+    question.is_about(wanted)
+      and any records.load_touched(_, _, _, _) returned loaded { identical(given, loaded) }
+  }
+
+  claim before answer(found, sizes) {
+    (any assess(_, _) returned assessed { identical(found, assessed) })
+      and any records.lot_sizes(_, _) returned counted { identical(sizes, counted) }
+  }
+
+  claim if succeeds {
+    any answer(_, _) returned sent { identical(result, sent) }
+  }
+
   equipment = Equipment { kind: question.kind, name: question.name }
   period = analyses.checked_period(question.from, question.to)
   analyses.in_turn(() => {
@@ -39,7 +62,7 @@ fn show_exposure(_: SignedIn<Text>, request: http.Request, question: Question) -
       // A mistyped name mustn't pass for an all-clear.
       if not records.has_any_handling(edit tx, equipment) { fail error.not_found() }
       loaded = records.load_touched(edit tx, equipment, period, analyses.most_rows)
-      assessed = request.compute(() => Exposure.of(loaded.to_factory(), equipment))
+      assessed = request.compute(() => assess(loaded, equipment))
       counted = records.lot_sizes(edit tx, assessed.hold.map(each => each.lot[..]))
       assessed
     })
@@ -48,7 +71,17 @@ fn show_exposure(_: SignedIn<Text>, request: http.Request, question: Question) -
   })
 }
 
+fn assess(loaded: Records, equipment: Equipment) -> Exposure {
+  claim any factory: Factory {
+    loaded.describe(factory) and result.is_of(factory, equipment)
+  }
+
+  Exposure.of(loaded.to_factory(), equipment)
+}
+
 fn answer(take found: Exposure, sizes: Map<Text, Int>) -> Answer {
+  claim result.shows(old found, sizes)
+
   hold =
     found.hold.map(each => LotToHold { lot: each.lot, size: sizes[each.lot], wafers: each.wafers })
   Answer {
@@ -58,4 +91,23 @@ fn answer(take found: Exposure, sizes: Map<Text, Int>) -> Answer {
     damaged: found.damaged,
     days: found.days,
   }
+}
+
+// ## For claims
+
+spec fn Question.is_about(self, equipment: Equipment) -> Bool {
+  equipment.kind == @kind and equipment.name == @name
+}
+
+spec fn Answer.shows(self, found: Exposure, sizes: Map<Text, Int>) -> Bool {
+  @wafers == found.totals
+    and @hold.size == found.hold.size
+    and (every i, each in @hold {
+      each.lot == found.hold[i].lot
+        and each.wafers == found.hold[i].wafers
+        and sizes.get(each.lot) == each.size
+    })
+    and @recall == found.recall
+    and @damaged == found.damaged
+    and @days == found.days
 }

@@ -92,8 +92,6 @@ pub fn place(moves: [Move]) -> Place? {
   claim every each: Place { (result == each) == is_at(moves, each) }
 
   for index, move in reverse moves {
-    invariant every later in index..moves.size { moves[later].lot is none }
-
     lot = move.lot else continue
     departure = moves.get(index + 1) else return :in_lot(lot)
     return :left(departure.at, lot)

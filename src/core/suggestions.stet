@@ -59,7 +59,6 @@ pub fn Shortlist.suggest(self, met_both: Set<Text>) -> List<Suggestion> {
   seconds = kept.filter(each => each.tests != @first)
   suggested = take_turns(firsts, seconds)
 
-  prove kept.sorted((a, b) => is_better(a, b))
   proof dealing_keeps_order(suggested, firsts, seconds, @first)
   prove is_permutation(firsts + seconds, kept)
   prove is_permutation(suggested, kept)

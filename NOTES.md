@@ -1,7 +1,9 @@
 # Notes
 
 ## Open questions
-None.
+- Should a whole-lot report that's sent again, with no `idempotency-key`, take wafers that the first
+  didn't? For now it takes any that have since been reported as in the lot at its time, since the
+  ticket goes by the moves reported so far. Rule 7 is read as saying that no wafer makes the move twice.
 
 ## Rules that must always hold
 1. A wafer inherits the handling that happened to a lot while it belonged to that lot, and no other.
@@ -24,6 +26,9 @@ None.
 13. Only the equipment's own handling in the period, and the moves and inspections of the wafers that
     it then touched, count toward the limits of `/exposure`.
 14. Equipment with no handling record at any time gets 404 from `/exposure`, and never an all-clear.
+15. A whole-lot report that's accepted takes every wafer that was in the lot at its time, going by the
+    moves reported so far, and no other. Its reply names exactly those.
+16. Journeys, rankings and exposures are then just as if it had listed those wafers.
 
 ## Other rules
 - A wafer that was only inspected before it met a suspect is uninspected for that suspect, and may be
@@ -58,7 +63,12 @@ None.
   never been in a lot. Handling of a lot that was empty at the time is kept, and touches nothing.
 - An arrival, move or departure gets 409 if one of its wafers has already made it, between the same
   lots at the same time, even if it really went back in between. A retry under the same
-  `idempotency-key` gets the first reply instead.
+  `idempotency-key` gets the first reply instead, even if some of its moves have been withdrawn.
+- So a whole-lot report can get 409 `already_made` too, but only if `empty_lot`, `lot_too_large` and
+  `moved_later` don't apply. None of those four names a `field`.
+- A whole-lot report is saved as its wafers' moves. A wafer that's later reported to have been in the
+  lot at that time stays there, until a report takes it.
+- A null for `wafers` or `whole_lot` gets 400, and isn't the same as leaving it out.
 - A wafer that has left may arrive again, and an emptied lot may be filled again.
 - Withdrawing a move leaves handling and inspections as they are, so they apply to the corrected move.
 - Where a wafer is now, and so a lot's `size`, goes by its latest move, whatever period is asked about,

@@ -69,26 +69,37 @@ fn withdraw_move(recorder: Recorder, edit tx: Tx, which: WhichMove) {
 // A wafer's moves are numbered from 1.
 data SavedMove is Row { wafer: Text, step: Int, move: Move }
 
+// Each wafer's moves, in order. One that has never been in a lot has no entry.
+type Recent = Map<Text, List<SavedMove>>
+
 fn move_wafers(recorder: Recorder, edit tx: Tx, wafers: [Name], source: Text?, move: Move) {
   reports.check_time(move.at, "at")
   recent = recent_moves(edit tx, wafers, move.at)
-
-  var rows = List<SavedMove>()
   for index, wafer in wafers {
-    made = recent.get(wafer) else []
-    if lineage.refusal(made.map(saved => saved.move), source, move) is some(refusal) {
+    if lineage.refusal(made_by(recent, wafer), source, move) is some(refusal) {
       fail error.with_field(conflict(refusal), "wafers[{index}]")
     }
-
-    rows.push(SavedMove { wafer, step: (made.last()?.step else 0) + 1, move })
   }
+
+  save_moves(recorder, edit tx, wafers, recent, move)
+}
+
+fn made_by(recent: Recent, wafer: Str) -> List<Move> {
+  (recent.get(wafer) else []).map(saved => saved.move)
+}
+
+fn save_moves(recorder: Recorder, edit tx: Tx, wafers: [Text], recent: Recent, move: Move) {
+  rows = wafers.map(wafer => {
+    made = recent.get(wafer) else []
+    SavedMove { wafer, step: (made.last()?.step else 0) + 1, move }
+  })
 
   _ = reports.add_rows(edit tx, access.moves_for(recorder), rows, row => row.wafer[..])
 }
 
 // Returns all that a move at this time is checked against, in order: each wafer's latest move, any
 // that it made at that very moment, and the one before those.
-fn recent_moves(edit tx: Tx, wafers: [Name], at: Moment) -> Map<Text, List<SavedMove>> {
+fn recent_moves(edit tx: Tx, wafers: [Text], at: Moment) -> Recent {
   rows = tx.all<SavedMove>("""
     select wafer, step, at, lot
     from (

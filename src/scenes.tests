@@ -61,6 +61,22 @@ pub fn depart(at: Int, lot: Str, wafers: Str) -> Text {
   outcome(admin().post("/departures", lot_report(hour(at), lot, wafers)))
 }
 
+// A move of all of the lot, or a departure if `to` is none.
+pub fn post_whole_lot(client: TestClient, at: Int, from: Str, to: Text?) -> Reply {
+  body = json.object().put("at", hour(at)).put("whole_lot", true)
+  match to {
+    some(lot) => client.post("/moves", body.put("from", from).put("to", lot).finish())
+    none => client.post("/departures", body.put("lot", from).finish())
+  }
+}
+
+// Like `outcome`, but after a 200 it has the wafers that were taken, as in "200 w1 w2".
+pub fn take_lot(at: Int, from: Str, to: Text? = none) -> Text {
+  reply = post_whole_lot(admin(), at, from, to)
+  if reply.status() != 200 { return outcome(reply) }
+  "200 {json.parse(reply.body).at("wafers").items().map(wafer => wafer.text()).join(" ")}"
+}
+
 pub fn handling_record(at: Str, lot: Str, kind: Str, name: Str) -> Text {
   json.object().put("lot", lot).put("at", at).put("kind", kind).put("name", name).finish()
 }

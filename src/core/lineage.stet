@@ -29,6 +29,22 @@ pub fn refusal(made: [Move], source: Text?, next: Move) -> Refusal? {
   none
 }
 
+// The most that one report may move, whether or not it lists them.
+pub const most_wafers = 1000
+
+pub type LotRefusal = empty_lot | lot_too_large | by_a_wafer(Refusal)
+
+// Like `refusal`, for all the wafers that `lot` had at the time of `next`. Each has one list of
+// moves.
+pub fn lot_refusal(histories: [List<Move>], lot: Text, next: Move) -> LotRefusal? {
+  if histories.is_empty() { return :empty_lot }
+  if histories.size > most_wafers { return :lot_too_large }
+
+  refusals = histories.filter_map(made => refusal(made, lot, next))
+  if refusals.has(:moved_later) { return :by_a_wafer(:moved_later) }
+  :by_a_wafer(try refusals.first())
+}
+
 // Where the wafer was before the move with this index.
 spec fn source_of(moves: [Move], index: Int) -> Text? {
   if 0 < index <= moves.size { moves[index - 1].lot } else { none }

@@ -6,8 +6,9 @@ import server/db { Tx }
 import server/http
 import server/verbs { Verbs }
 import /src/access { Recorder }
-import /src/core/lineage { Move, Refusal }
+import /src/core/lineage { LotRefusal, Move, Refusal, most_wafers }
 import /src/core/names { Name, NewName }
+import /src/records
 import ./reports
 
 pub fn add_routes(edit router: http.Router<Text>) {
@@ -18,7 +19,7 @@ pub fn add_routes(edit router: http.Router<Text>) {
 }
 
 type Wafers<N: Key + Copy> = List<N>
-  where 1 <= it.size <= 1000, "must name 1 to 1000 wafers",
+  where 1 <= it.size <= most_wafers, "must name 1 to 1000 wafers",
     Set.of(it).size == it.size, "can't name a wafer twice"
 
 data Arrival is Json { at: Moment, lot: NewName, wafers: Wafers<NewName> }
@@ -28,22 +29,62 @@ fn record_arrival(recorder: Recorder, edit tx: Tx, arrival: Arrival) {
 }
 
 // It's a split if `to` is a new lot, and a regrouping if that has wafers already.
-data Transfer is Json { at: Moment, from: Name, to: NewName, wafers: Wafers<Name> }
+data Transfer {
+  at: Moment,
+  from: Name,
+  to: NewName,
+  wafers: Wafers<Name>? = none,
+  whole_lot: Bool = false,
+}
 
-fn record_move(recorder: Recorder, edit tx: Tx, transfer: Transfer) {
+Transfer is Json { null_is_none = false }
+
+fn record_move(recorder: Recorder, edit tx: Tx, transfer: Transfer) -> http.Response {
+  check_one_of(transfer.wafers, transfer.whole_lot)
   if transfer.to == transfer.from {
     fail error.with_field(error.bad_request("must be another lot", code: "same_lot"), "to")
   }
 
   move = Move { at: transfer.at, lot: transfer.to }
-  move_wafers(recorder, edit tx, transfer.wafers, transfer.from, move)
+  leave_lot(recorder, edit tx, transfer.wafers, transfer.from, move)
 }
 
-data Departure is Json { at: Moment, lot: Name, wafers: Wafers<Name> }
+data Departure { at: Moment, lot: Name, wafers: Wafers<Name>? = none, whole_lot: Bool = false }
+Departure is Json { null_is_none = false }
 
-fn record_departure(recorder: Recorder, edit tx: Tx, departure: Departure) {
+fn record_departure(recorder: Recorder, edit tx: Tx, departure: Departure) -> http.Response {
+  check_one_of(departure.wafers, departure.whole_lot)
   move = Move { at: departure.at, lot: none }
-  move_wafers(recorder, edit tx, departure.wafers, departure.lot, move)
+  leave_lot(recorder, edit tx, departure.wafers, departure.lot, move)
+}
+
+fn check_one_of(listed: Wafers<Name>?, is_whole_lot: Bool) {
+  if listed is none and not is_whole_lot {
+    fail error.with_field(error.bad_request("is needed"), "wafers")
+  }
+
+  if listed is not none and is_whole_lot {
+    fail error.with_field(error.bad_request("can't be sent with whole_lot"), "wafers")
+  }
+}
+
+data Taken is Json { wafers: List<Text> }
+
+// With no list, it takes the whole lot.
+fn leave_lot(
+  recorder: Recorder,
+  edit tx: Tx,
+  listed: Wafers<Name>?,
+  lot: Text,
+  move: Move,
+) -> http.Response {
+  if listed is some(wafers) {
+    move_wafers(recorder, edit tx, wafers, lot, move)
+    return http.empty(204)
+  }
+
+  // A retry with the same key has no other way to learn which wafers were taken.
+  http.json(200, json.encode(move_whole_lot(recorder, edit tx, lot, move))).any_repeat()
 }
 
 // `to` is the lot that the wafer joined, and is left out for a departure. Two moves in a row never
@@ -77,11 +118,25 @@ fn move_wafers(recorder: Recorder, edit tx: Tx, wafers: [Name], source: Text?, m
   recent = recent_moves(edit tx, wafers, move.at)
   for index, wafer in wafers {
     if lineage.refusal(made_by(recent, wafer), source, move) is some(refusal) {
-      fail error.with_field(conflict(refusal), "wafers[{index}]")
+      fail error.with_field(error.conflict(reason(refusal), code: "{refusal}"), "wafers[{index}]")
     }
   }
 
   save_moves(recorder, edit tx, wafers, recent, move)
+}
+
+fn move_whole_lot(recorder: Recorder, edit tx: Tx, lot: Text, move: Move) -> Taken {
+  reports.check_time(move.at, "at")
+
+  // They're sorted here, since the database may not order names by their bytes.
+  wafers = records.wafers_in(edit tx, lot, move.at, most_wafers + 1).sorted()
+  recent = recent_moves(edit tx, wafers, move.at)
+  if lineage.lot_refusal(wafers.map(wafer => made_by(recent, wafer)), lot, move) is some(refusal) {
+    fail lot_conflict(refusal)
+  }
+
+  save_moves(recorder, edit tx, wafers, recent, move)
+  Taken { wafers }
 }
 
 fn made_by(recent: Recent, wafer: Str) -> List<Move> {
@@ -110,11 +165,18 @@ fn recent_moves(edit tx: Tx, wafers: [Text], at: Moment) -> Recent {
   rows.group_by(row => row.wafer)
 }
 
-fn conflict(refusal: Refusal) -> error.Error {
+fn lot_conflict(refusal: LotRefusal) -> error.Error {
   match refusal {
-    :already_in_a_lot => error.conflict("is already in a lot", code: "{refusal}")
-    :not_in_that_lot => error.conflict("isn't in that lot", code: "{refusal}")
-    :moved_later => error.conflict("has a move at a later time", code: "{refusal}")
-    :already_made => error.conflict("has already made that move at that time", code: "{refusal}")
+    :empty_lot => error.conflict("the lot had no wafers at that time", code: "empty_lot")
+    :lot_too_large =>
+      error.conflict("the lot had over 1000 wafers at that time", code: "lot_too_large")
+    :by_a_wafer(why) => error.conflict("one of the lot's wafers {reason(why)}", code: "{why}")
   }
+}
+
+table reason(refusal: Refusal) -> error.Sentence {
+  :already_in_a_lot => "is already in a lot"
+  :not_in_that_lot  => "isn't in that lot"
+  :moved_later      => "has a move at a later time"
+  :already_made     => "has already made that move at that time"
 }

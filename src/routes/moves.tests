@@ -1,11 +1,11 @@
 import keys { KeyChecks }
 import random
 import tasks
-import server/scenarios
+import server/scenarios { Reply }
 import server/test_db
 import /src/days
 import /src/scenes {
-  admin, arrive, depart, handle, hour, journey_of, lot_report, move, outcome, with_server,
+  admin, arrive, depart, handle, hour, journey_of, lot_report, move, outcome, take_lot, with_server,
 }
 
 with scenarios
@@ -171,5 +171,145 @@ test "among drawn reports, one is saved just when it follows the last and isn't 
     }
 
     expect test_db.rows("select wafer from move").size == saved.size
+  })
+}
+
+// ## Whole lots
+
+// An hour of June 1, 2026.
+fn june(at: Int) -> Int { at - 272 * 24 }
+expect hour(june(8)) == "2026-06-01T08:00:00.000Z"
+
+// a3 is split off from A before station CMP-2 has that lot.
+fn with_split_lot(scene: fn()) {
+  with_server(() => {
+    expect arrive(june(8), "A", "a1 a2 a3") == "204" and arrive(june(8), "B", "b1") == "204"
+    expect move(june(9), "A", "A.1", "a3") == "204"
+    handle(june(11), "A", "station", "CMP-2")
+    scene()
+  })
+}
+
+fn exposure() -> Reply { admin().get("/exposure?kind=station&name=CMP-2") }
+
+// The lot that the wafer is in now, or none if it has left.
+fn lot_of(wafer: Str) -> Text? {
+  journey = json.parse(admin().get("/journey?wafer={wafer}").body)
+  last = try journey.at("stays").items().last()
+  if last.at("until").opt_text() is none { last.at("lot").text() } else { none }
+}
+
+fn saved_moves() -> Int { test_db.rows("select wafer from move").size }
+
+test "a whole lot is merged and shipped, and then one wafer's departure is withdrawn" {
+  with_split_lot(() => {
+    merge =
+      admin().post("/moves", `{"at":"2026-06-01T10:00:00Z","from":"A.1","to":"A","whole_lot":true}`)
+    expect merge.status() == 200 and merge.body == `{"wafers":["a3"]}`
+    shipment =
+      admin().post("/departures", `{"at":"2026-06-01T12:00:00Z","lot":"A","whole_lot":true}`)
+    expect shipment.status() == 200 and shipment.body == `{"wafers":["a1","a2","a3"]}`
+    expect exposure().json_at("hold") == "[]" and lot_of("b1") == "B"
+    expect exposure().json_at("recall")
+      == `[{"lot":"A","left":"2026-06-01T12:00:00.000Z","wafers":["a1","a2","a3"]}]`
+
+    expect admin().delete("/moves?wafer=a2&at=2026-06-01T12:00:00Z").status() == 204
+    expect exposure().json_at("hold") == `[{"lot":"A","size":1,"wafers":["a2"]}]`
+    expect exposure().json_at("recall")
+      == `[{"lot":"A","left":"2026-06-01T12:00:00.000Z","wafers":["a1","a3"]}]`
+  })
+}
+
+test "a wafer that joined later isn't taken with the whole lot" {
+  with_split_lot(() => {
+    expect move(june(13), "B", "A", "b1") == "204"
+    expect take_lot(june(12), "A") == "200 a1 a2"
+    expect lot_of("b1") == "A" and lot_of("a3") == "A.1" and lot_of("a1") is none
+  })
+}
+
+test "a whole lot isn't taken if one of its wafers has moved since" {
+  with_split_lot(() => {
+    expect move(june(13), "A", "B", "a2") == "204"
+    if each(false, true) { expect move(june(14), "B", "A", "a2") == "204" }
+    saved = saved_moves()
+    expect take_lot(june(12), "A") == "409 moved_later -"
+    expect lot_of("a1") == "A" and saved_moves() == saved
+  })
+}
+
+test "a whole lot has a wafer that joined at that very moment, and not one that left" {
+  with_split_lot(() => {
+    expect move(june(10), "B", "A", "b1") == "204" and depart(june(10), "A", "a2") == "204"
+    expect take_lot(june(10), "A", "C") == "200 a1 b1"
+    expect exposure().int_at("wafers.touched") == 0 and lot_of("b1") == "C"
+  })
+}
+
+test "a lot that was empty at the time, or is unknown, can't be taken whole" {
+  with_split_lot(() => {
+    expect take_lot(june(7), "A") == "409 empty_lot -"
+    expect take_lot(june(12), "Z") == "409 empty_lot -"
+    expect saved_moves() == 5
+  })
+}
+
+test "a whole lot may have had 1000 wafers at the time, and no more" {
+  set_time_limit(120s)
+  with_split_lot(() => {
+    first = List.filled_by(1000, n => "w{n.zero_pad(3)}").join(" ")
+    expect arrive(june(8), "BIG", first) == "204" and arrive(june(10), "BIG", "extra") == "204"
+    expect take_lot(june(11), "BIG") == "409 lot_too_large -" and saved_moves() == 1006
+
+    // That comes before moved_later.
+    expect depart(june(12), "BIG", "extra") == "204"
+    expect take_lot(june(11), "BIG") == "409 lot_too_large -"
+    expect take_lot(june(9), "BIG") == "200 {first}" and saved_moves() == 2007
+  })
+}
+
+test "a report has either a list of wafers or whole_lot, and an arrival always has a list" {
+  with_split_lot(() => {
+    (path, lots) = each(("/departures", `"lot":"A"`), ("/moves", `"from":"A","to":"B"`))
+    start = `{"at":"2026-06-01T12:00:00Z",` + lots
+    for (rest, field) in [
+      (`,"wafers":["a1"],"whole_lot":true}`, "wafers"),
+      (`,"wafers":[],"whole_lot":true}`, "wafers"),
+      (`,"wafers":null,"whole_lot":true}`, "wafers"),
+      (`}`, "wafers"),
+      (`,"whole_lot":false}`, "wafers"),
+      (`,"whole_lot":"true"}`, "whole_lot"),
+      (`,"wafers":["a1"],"whole_lot":null}`, "whole_lot"),
+    ] {
+      expect outcome(admin().post(path, start + rest)) == "400 - {field}"
+    }
+
+    arrival = `{"at":"2026-06-01T12:00:00Z","lot":"A","whole_lot":true`
+    for rest in [`}`, `,"wafers":["new"]}`] {
+      expect admin().post("/arrivals", arrival + rest).status() == 400
+    }
+
+    expect saved_moves() == 5
+    expect admin().post(path, start + `,"wafers":["a1"],"whole_lot":false}`).status() == 204
+    expect lot_of("a1") != "A" and lot_of("a2") == "A"
+  })
+}
+
+test "a whole-lot report's role, time and lots are checked like any other's" {
+  with_split_lot(() => {
+    engineer = scenes.add_account("eve", "engineer")
+    to: Text? = each(none, "B")
+    expect scenes.post_whole_lot(engineer, june(12), "A", to).status() == 403
+    expect take_lot(june(12), "A", "A") == "400 same_lot to"
+    expect take_lot(june(12), "A", "B\u{a0}") == "400 - to"
+    for lot in ["A", "Z"] { expect take_lot(48, lot, to) == "400 bad_time at" }
+    expect saved_moves() == 5
+  })
+}
+
+test "a whole lot's wafers are named in order of their bytes" {
+  with_server(() => {
+    expect arrive(1, "A", "é w2 a w10 Z") == "204"
+    expect take_lot(2, "A") == "200 Z a w10 w2 é"
   })
 }

@@ -313,3 +313,90 @@ test "a whole lot's wafers are named in order of their bytes" {
     expect take_lot(2, "A") == "200 Z a w10 w2 é"
   })
 }
+
+// ## Whole lots that are sent again, or at the same time as other reports
+
+test "a whole lot that's sent again isn't moved twice, even if its wafers came straight back" {
+  with_server(() => {
+    expect arrive(1, "A", "w1 w2") == "204" and take_lot(2, "A", "B") == "200 w1 w2"
+    expect take_lot(2, "A", "B") == "409 empty_lot -"
+    expect take_lot(2, "B", "A") == "200 w1 w2" and arrive(2, "A", "w0") == "204"
+    expect take_lot(2, "A", "B") == "409 already_made -"
+
+    // A later move comes first, whichever wafer made it.
+    expect depart(3, "A", each("w0", "w1", "w2")) == "204"
+    expect take_lot(2, "A", "B") == "409 moved_later -" and saved_moves() == 8
+  })
+}
+
+test "a retry with its key gets the same wafers, and one without takes any that were missed" {
+  with_server(() => {
+    expect arrive(1, "A", "w1 w2") == "204"
+    client = admin().with_header("idempotency-key", "k")
+    expect scenes.post_whole_lot(client, 3, "A", none).body == `{"wafers":["w1","w2"]}`
+    expect withdraw(3, "") == "204" and arrive(2, "A", "late") == "204"
+
+    expect scenes.post_whole_lot(client, 3, "A", none).body == `{"wafers":["w1","w2"]}`
+    expect lot_of("w1") == "A" and lot_of("late") == "A"
+    expect take_lot(3, "A") == "200 late w1"
+  })
+}
+
+test "whatever fails, a whole lot is taken whole or not at all, and a retry names its wafers" {
+  set_time_limit(5m)
+  with_server(() => {
+    expect arrive(1, "A", "w1 w2 w3") == "204"
+    client = admin().with_header("idempotency-key", "k")
+    reply = simulate(() => scenes.post_whole_lot(client, 2, "A", none))
+    expect saved_moves() == 6 or (saved_moves() == 3 and reply.end is not :status(200))
+
+    expect scenes.post_whole_lot(client, 2, "A", none).body == `{"wafers":["w1","w2","w3"]}`
+    expect saved_moves() == 6
+  })
+}
+
+test "when several reports want one whole lot at once, only one gets it" {
+  with_server(() => {
+    expect arrive(1, "A", "w1 w2") == "204"
+    outcomes = simulate(only: [], () => tasks.map_index(3, i => take_lot(2, "A", "L{i}")))
+    expect outcomes.sorted() == ["200 w1 w2", "409 empty_lot -", "409 empty_lot -"]
+    expect saved_moves() == 4
+  })
+}
+
+test "a wafer that's split off as its lot is shipped goes just one way" {
+  with_server(() => {
+    expect arrive(1, "A", "w1 w2") == "204"
+    outcomes = simulate(only: [], () => {
+      tasks.map_index(2, i => if i == 0 { take_lot(3, "A") } else { move(2, "A", "B", "w1") })
+    })
+
+    expect (outcomes == ["200 w2", "204"] and lot_of("w1") == "B")
+      or (outcomes == ["200 w1 w2", "409 moved_later wafers[0]"] and lot_of("w1") is none)
+  })
+}
+
+test "a wafer whose join is withdrawn as its lot is shipped goes just one way" {
+  with_server(() => {
+    expect arrive(1, "B", "w1") == "204" and arrive(1, "A", "w2") == "204"
+    expect move(2, "B", "A", "w1") == "204"
+    outcomes = simulate(only: [], () => {
+      tasks.map_index(2, i => if i == 0 { take_lot(3, "A") } else { withdraw(2, "A") })
+    })
+
+    expect (outcomes == ["200 w2", "204"] and lot_of("w1") == "B")
+      or (outcomes == ["200 w1 w2", "409 not_latest -"] and lot_of("w1") is none)
+  })
+}
+
+test "two lots that are merged into each other at once end up as one" {
+  with_server(() => {
+    expect arrive(1, "A", "a") == "204" and arrive(1, "B", "b") == "204"
+    outcomes = simulate(only: [], () => {
+      tasks.map_index(2, i => if i == 0 { take_lot(2, "A", "B") } else { take_lot(2, "B", "A") })
+    })
+
+    expect outcomes == ["200 a", "200 a b"] or outcomes == ["200 a b", "200 b"]
+    expect lot_of("a") == lot_of("b")
+  })
+}

@@ -144,3 +144,49 @@ fn send_records(events: [Event], edit rng: random.Rng) {
   expect scenes.post_batch("inspections", inspections).status() == 200
   expect scenes.post_batch("handlings", handlings).status() == 200
 }
+
+// ## Whole lots
+
+// Reports a drawn day, but with other moves after its arrivals. Some take a whole lot, and some are
+// sent late or withdrawn. It returns what happened, with a move for each wafer that was taken.
+pub fn report_with_whole_lots(edit rng: random.Rng) -> List<Event> {
+  drawn = draw(edit rng)
+  var moves = drawn[..wafers.size].map(arrival => copy arrival)
+  for arrival in moves {
+    if arrival is :moved(at, wafer, from, to) { send_move(at, wafer, from, to) }
+  }
+
+  for now in 0..hours {
+    for _ in 0..4 {
+      try_leaving(edit moves, max(now - rng.below(2), 0), edit rng)
+      if rng.below(5) == 0 and moves.size > wafers.size and moves.pop() is some(last) {
+        withdraw(last)
+      }
+    }
+  }
+
+  send_records(drawn, edit rng)
+  model.in_order(moves + drawn.filter(event => event is not :moved(_, _, _, _)))
+}
+
+// Reports that all of a lot left it, or that one wafer did, and checks the reply against the model.
+fn try_leaving(edit moves: List<Event>, at: Int, edit rng: random.Rng) {
+  from = one_of(lots, edit rng)
+  to: Text? = if rng.below(12) == 0 {
+    none
+  } else {
+    one_of(lots.filter(lot => lot != from), edit rng)
+  }
+
+  present = model.wafers_in(moves, from, at)
+  is_whole = present.is_empty() or rng.below(3) == 0
+  taken: List<Text> = if is_whole { present } else { [one_of(present, edit rng)] }
+  answer = if is_whole { scenes.take_lot(at, from, to) } else { try_move(at, taken[0], from, to) }
+  if model.refusal(moves, taken, at, from, to) is some(code) {
+    expect answer == "409 {code} {if is_whole { "-" } else { "wafers[0]" }}"
+    return
+  }
+
+  expect answer == if is_whole { "200 {taken.join(" ")}" } else { "204" }
+  for wafer in taken { moves.push(:moved(at, wafer, from, to)) }
+}

@@ -201,3 +201,18 @@ test "every exposure agrees with the model and with the suspects, over several d
     }
   })
 }
+
+// ## Whole lots
+
+test "after drawn whole-lot reports, every answer is as if they had listed their wafers" {
+  set_time_limit(120s)
+  with_server(() => {
+    var rng = random.new(each(60..80))
+    day = days.report_with_whole_lots(edit rng)
+    for wafer in model.play(day, Hours {}) { expect journey(wafer.name) == wafer.journey }
+    for period in [Hours {}, Hours { from: 3, to: 9 }] {
+      check_answer(day, period, 20)
+      check_exposures(day, period)
+    }
+  })
+}

@@ -141,6 +141,36 @@ fn doubt(wafer: ModelWafer, rivals: [ModelSuspect]) -> Int {
     .sum(rival => rival.points)
 }
 
+// ## Whole lots
+
+// The wafers in a lot at that time, going by the moves that have been reported. Those are in order
+// for each wafer.
+pub fn wafers_in(reported: [Event], lot: Text, at: Int) -> List<Text> {
+  by_then = reported.filter(event => event is :moved(when, _, _, _) and when <= at)
+  play(by_then, Hours {}).filter(wafer => wafer.lot == lot).map(wafer => copy wafer.name).sorted()
+}
+
+// The code that a report gets if it moves these wafers, which were all in `from` at that time.
+pub fn refusal(reported: [Event], wafers: [Text], at: Int, from: Text, to: Text?) -> Text? {
+  if wafers.is_empty() { return "empty_lot" }
+  if wafers.size > 1000 { return "lot_too_large" }
+  if reported.any(event => event is :moved(when, wafer, _, _) and when > at and wafers.has(wafer)) {
+    return "moved_later"
+  }
+
+  if wafers.any(wafer => reported.has(:moved(at, wafer, from, to))) { return "already_made" }
+  none
+}
+
+// Puts a day in the order that `play` needs. At one moment, moves come first and inspections last.
+pub fn in_order(day: [Event]) -> List<Event> {
+  day.sorted_by(event => match event {
+    :moved(at, _, _, _) => (at, 0)
+    :handled(at, _, _, _) => (at, 1)
+    :inspected(at, _, _) => (at, 2)
+  })
+}
+
 // ## The wafers that one piece of equipment has put at risk
 
 // `totals` has the touched, damaged, cleared and at-risk counts. The lists have the fields of the

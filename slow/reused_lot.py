@@ -1,5 +1,5 @@
 #!/usr/bin/env python3
-"""Asks small questions about a rework lot that a year's wafers have passed through, one at a time.
+"""Asks about, and ships, a rework lot that a year's wafers have passed through, one at a time.
 
 It needs psql and an empty database, and takes a few minutes. After `stet build`, run:
 
@@ -45,6 +45,18 @@ def main():
         for n in (0, WAFERS - 1):
             journey = timed(f"wafer {n}", lambda: call("GET", f"/journey?wafer=W{n}"))
             assert [step["name"] for step in journey["handlings"]] == [f"S{i}" for i in range(20)]
+
+        for hour in (0, 4000, 8000):
+            report = {"at": at(hour), "lot": "REWORK", "whole_lot": True}
+            refusal = timed(f"ship at {hour}", lambda: call("POST", "/departures", report, 409))
+            assert refusal["code"] == "moved_later", refusal
+
+        for hour in range(9000, 9010):
+            wafers = [f"N{hour}-{n:03}" for n in range(1000)]
+            call("POST", "/arrivals", {"at": at(hour), "lot": "REWORK", "wafers": wafers}, 204)
+            report = {"at": at(hour), "lot": "REWORK", "whole_lot": True}
+            taken = timed("shipping a refill", lambda: call("POST", "/departures", report))
+            assert taken == {"wafers": wafers}
 
 
 main()

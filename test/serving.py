@@ -13,9 +13,10 @@ TOKEN = "a token for the test scripts"
 BATCH = 10_000
 
 
-def exchange(method, path, body=None):
+def exchange(method, path, body=None, more_headers=()):
     data = None if body is None else json.dumps(body, ensure_ascii=False).encode()
     headers = {"authorization": f"Bearer {TOKEN}", "content-type": "application/json"}
+    headers.update(more_headers)
     request = urllib.request.Request(os.environ["URL"] + path, data, headers, method=method)
     try:
         reply = urllib.request.urlopen(request, timeout=300)

@@ -14,6 +14,7 @@ pub fn refusal(made: [Move], source: Text?, next: Move) -> Refusal? {
     == (source_of(made, made.size) == source
       and (made.last()?.at else next.at) <= next.at
       and every i, move in made { move != next or source_of(made, i) != source })
+  claim (result is some(:moved_later)) == ((made.last()?.at else next.at) > next.at)
 
   latest = made.last() else return if source is none { none } else { :not_in_that_lot }
   if latest.at > next.at { return :moved_later }
@@ -37,6 +38,22 @@ pub type LotRefusal = empty_lot | lot_too_large | by_a_wafer(Refusal)
 // Like `refusal`, for all the wafers that `lot` had at the time of `next`. Each has one list of
 // moves.
 pub fn lot_refusal(histories: [List<Move>], lot: Text, next: Move) -> LotRefusal? {
+  claim (result is some(:empty_lot)) == (histories.size == 0)
+  claim (result is some(:lot_too_large)) == (histories.size > 1000)
+  claim (result is some(:by_a_wafer(:moved_later)))
+    == (histories.size <= 1000
+      and any made in histories { (made.last()?.at else next.at) > next.at })
+  claim (result is none)
+    == (1 <= histories.size <= 1000
+      and every made in histories { refusal(made, lot, next) is none })
+
+  // No wafer is taken from a lot that it wasn't in then, or from under a later move.
+  claim if result is none {
+    every made in histories {
+      belonged(made, lot, next.at) and made[made.size - 1].at <= next.at
+    }
+  }
+
   if histories.is_empty() { return :empty_lot }
   if histories.size > most_wafers { return :lot_too_large }
 

@@ -126,6 +126,28 @@ fn move_wafers(recorder: Recorder, edit tx: Tx, wafers: [Name], source: Text?, m
 }
 
 fn move_whole_lot(recorder: Recorder, edit tx: Tx, lot: Text, move: Move) -> Taken {
+  // It asks for the report's lot and time, and never goes on with an answer that was cut short.
+  claim before records.wafers_in(_, asked, when, limit) {
+    asked == lot and when == move.at and limit > 1000
+  }
+
+  claim if succeeds {
+    any records.wafers_in(_, _, _, _) returned found {
+      1 <= found.size <= 1000 and is_permutation(result.wafers, found) and result.wafers.is_sorted()
+    }
+  }
+
+  // The reply names just the wafers that are moved, and each was then in the lot.
+  claim save_moves.calls.size <= 1
+  claim if succeeds {
+    any save_moves(_, _, moved, _, saved) returned _ { moved == result.wafers and saved == move }
+  }
+
+  claim before save_moves(_, _, moved, checked, _) {
+    (any recent_moves(_, _, _) returned loaded { identical(checked, loaded) })
+      and every wafer in moved { lineage.belonged(made_by(checked, wafer), lot, move.at) }
+  }
+
   reports.check_time(move.at, "at")
 
   // They're sorted here, since the database may not order names by their bytes.
@@ -144,6 +166,14 @@ fn made_by(recent: Recent, wafer: Str) -> List<Move> {
 }
 
 fn save_moves(recorder: Recorder, edit tx: Tx, wafers: [Text], recent: Recent, move: Move) {
+  claim reports.add_rows.calls.size <= 1
+  claim if succeeds {
+    any reports.add_rows<access.Moves, SavedMove, Str>(rows: added) returned _ {
+      added.size == wafers.size
+        and every i, row in added { row.wafer == wafers[i] and row.move == move }
+    }
+  }
+
   rows = wafers.map(wafer => {
     made = recent.get(wafer) else []
     SavedMove { wafer, step: (made.last()?.step else 0) + 1, move }

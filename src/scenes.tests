@@ -36,6 +36,9 @@ pub fn hour(n: Int) -> Text {
   "{midnight + 1h * n}"
 }
 
+// The number that `hour` takes for an hour of June 1, 2026.
+pub fn june(at: Int) -> Int { at - 272 * 24 }
+
 // Returns the status, and for a refusal its code and field too, as in "409 moved_later wafers[0]".
 pub fn outcome(reply: Reply) -> Text {
   if reply.status() < 400 { return "{reply.status()}" }
@@ -96,6 +99,15 @@ pub fn handle(at: Int, lot: Str, kind: Str, name: Str) {
 pub fn inspect(at: Int, result: Str, wafers: Str) {
   records = wafers.words().map(wafer => inspection_record(hour(at), wafer, result))
   expect post_batch("inspections", records).status() == 200
+}
+
+// On June 1, a1 and a2 arrive in lot A and b1 in lot B, and then station S handles A.
+pub fn with_two_lots(scene: fn()) {
+  with_server(() => {
+    expect arrive(june(8), "A", "a1 a2") == "204" and arrive(june(8), "B", "b1") == "204"
+    handle(june(9), "A", "station", "S")
+    scene()
+  })
 }
 
 // The names of the carriers and stations that handled the wafer, in order.

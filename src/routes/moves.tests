@@ -5,7 +5,8 @@ import server/scenarios { Reply }
 import server/test_db
 import /src/days
 import /src/scenes {
-  admin, arrive, depart, handle, hour, journey_of, lot_report, move, outcome, take_lot, with_server,
+  admin, arrive, depart, handle, hour, journey_of, june, lot_report, move, outcome, take_lot,
+  with_server, with_two_lots,
 }
 
 with scenarios
@@ -176,8 +177,6 @@ test "among drawn reports, one is saved just when it follows the last and isn't 
 
 // ## Whole lots
 
-// An hour of June 1, 2026.
-fn june(at: Int) -> Int { at - 272 * 24 }
 expect hour(june(8)) == "2026-06-01T08:00:00.000Z"
 
 // a3 is split off from A before station CMP-2 has that lot.
@@ -315,6 +314,41 @@ test "a whole lot's wafers are named in order of their bytes" {
 }
 
 // ## Whole lots that are sent again, or at the same time as other reports
+
+test "the first move of a swap, sent again, doesn't take the other lot's wafers" {
+  with_two_lots(() => {
+    client = admin().with_header("idempotency-key", "k")
+    expect scenes.post_whole_lot(client, june(10), "A", "T").status() == 200
+    expect take_lot(june(10), "B", "A") == "200 b1" and take_lot(june(10), "T", "B") == "200 a1 a2"
+    expect take_lot(june(10), "A", "T") == "409 already_made -" and lot_of("b1") == "A"
+
+    retry = scenes.post_whole_lot(client, june(10), "A", "T")
+    expect retry.status() == 200 and retry.body == `{"wafers":["a1","a2"]}` and lot_of("b1") == "A"
+  })
+}
+
+test "a shipment that's sent again takes nothing, until all of its departures are withdrawn" {
+  with_two_lots(() => {
+    expect take_lot(june(12), "A") == "200 a1 a2"
+    expect take_lot(june(12), "A") == "409 already_made -"
+
+    expect admin().delete("/moves?wafer=a2&at={hour(june(12))}").status() == 204
+    expect move(june(10), "B", "A", "b1") == "204"
+    expect take_lot(june(12), "A") == "409 already_made -"
+    expect admin().get("/exposure?kind=station&name=S").json_at("hold")
+      == `[{"lot":"A","size":2,"wafers":["a2"]}]`
+
+    expect admin().delete("/moves?wafer=a1&at={hour(june(12))}").status() == 204
+    expect take_lot(june(12), "A") == "200 a1 a2 b1"
+  })
+}
+
+test "a listed departure neither blocks a whole-lot one at that time, nor is blocked by it" {
+  with_two_lots(() => {
+    expect depart(june(12), "A", "a2") == "204" and take_lot(june(12), "A") == "200 a1"
+    expect move(june(10), "B", "A", "b1") == "204" and depart(june(12), "A", "b1") == "204"
+  })
+}
 
 test "a whole lot that's sent again isn't moved twice, even if its wafers came straight back" {
   with_server(() => {

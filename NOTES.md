@@ -1,9 +1,7 @@
 # Notes
 
 ## Open questions
-- Should a whole-lot report that's sent again, with no `idempotency-key`, take wafers that the first
-  didn't? For now it takes any that have since been reported as in the lot at its time, since the
-  ticket goes by the moves reported so far. Rule 7 is read as saying that no wafer makes the move twice.
+None.
 
 ## Rules that must always hold
 1. A wafer inherits the handling that happened to a lot while it belonged to that lot, and no other.
@@ -29,6 +27,7 @@
 15. A whole-lot report that's accepted takes every wafer that was in the lot at its time, going by the
     moves reported so far, and no other. Its reply names exactly those.
 16. Journeys, rankings and exposures are then just as if it had listed those wafers.
+17. Sending a whole-lot report again, while any of its moves stands, changes nothing.
 
 ## Other rules
 - A wafer that was only inspected before it met a suspect is uninspected for that suspect, and may be

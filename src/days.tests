@@ -156,11 +156,13 @@ pub fn report_with_whole_lots(edit rng: random.Rng) -> List<Event> {
     if arrival is :moved(at, wafer, from, to) { send_move(at, wafer, from, to) }
   }
 
+  var made_whole = List<Event>()
   for now in 0..hours {
     for _ in 0..4 {
-      try_leaving(edit moves, max(now - rng.below(2), 0), edit rng)
+      try_leaving(edit moves, edit made_whole, max(now - rng.below(2), 0), edit rng)
       if rng.below(5) == 0 and moves.size > wafers.size and moves.pop() is some(last) {
         withdraw(last)
+        made_whole.retain(move => move != last)
       }
     }
   }
@@ -170,7 +172,12 @@ pub fn report_with_whole_lots(edit rng: random.Rng) -> List<Event> {
 }
 
 // Reports that all of a lot left it, or that one wafer did, and checks the reply against the model.
-fn try_leaving(edit moves: List<Event>, at: Int, edit rng: random.Rng) {
+fn try_leaving(
+  edit moves: List<Event>,
+  edit made_whole: List<Event>,
+  at: Int,
+  edit rng: random.Rng,
+) {
   from = one_of(lots, edit rng)
   to: Text? = if rng.below(12) == 0 {
     none
@@ -182,11 +189,18 @@ fn try_leaving(edit moves: List<Event>, at: Int, edit rng: random.Rng) {
   is_whole = present.is_empty() or rng.below(3) == 0
   taken: List<Text> = if is_whole { present } else { [one_of(present, edit rng)] }
   answer = if is_whole { scenes.take_lot(at, from, to) } else { try_move(at, taken[0], from, to) }
+  if is_whole and model.is_repeat(made_whole, at, from, to) {
+    expect answer == "409 already_made -"
+    return
+  }
+
   if model.refusal(moves, taken, at, from, to) is some(code) {
     expect answer == "409 {code} {if is_whole { "-" } else { "wafers[0]" }}"
     return
   }
 
   expect answer == if is_whole { "200 {taken.join(" ")}" } else { "204" }
-  for wafer in taken { moves.push(:moved(at, wafer, from, to)) }
+  made = taken.map(wafer => Event.moved(at, wafer, from, to))
+  moves.extend(made)
+  if is_whole { made_whole.extend(made) }
 }

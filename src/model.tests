@@ -162,6 +162,11 @@ pub fn refusal(reported: [Event], wafers: [Text], at: Int, from: Text, to: Text?
   none
 }
 
+// Whether a whole-lot report repeats one that made any of these moves, which all still stand.
+pub fn is_repeat(made_whole: [Event], at: Int, from: Text, to: Text?) -> Bool {
+  made_whole.any(event => event is :moved(_, wafer, _, _) and event == :moved(at, wafer, from, to))
+}
+
 // Puts a day in the order that `play` needs. At one moment, moves come first and inspections last.
 pub fn in_order(day: [Event]) -> List<Event> {
   day.sorted_by(event => match event {

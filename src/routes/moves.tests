@@ -350,6 +350,49 @@ test "a listed departure neither blocks a whole-lot one at that time, nor is blo
   })
 }
 
+fn move_rows() -> List<List<Text?>> { test_db.rows("select * from move order by wafer, step") }
+
+// It has few lots and times, so that a lot is often refilled at the time of an earlier report.
+test "whatever is reported or withdrawn since, a whole lot that's sent again changes nothing" {
+  set_time_limit(120s)
+  with_server(() => {
+    places: List<Text?> = ["A", "B", "C", none]
+    var rng = random.new(each(0..8)), repeats = 0
+
+    // Each wafer's moves that stand, and whether a whole-lot report made them.
+    var made = Map.of(["w1", "w2", "w3", "w4"], wafer => (copy wafer, List<(Sent, Bool)>()))
+    for _ in 0..60 {
+      wafer = "w{1 + rng.below(4)}"
+      last = made[wafer].last().map(move => copy move.0)
+      to = places.filter(other => other != last?.to)[rng.below(3)]
+      report = Sent { at: (last?.at else 0) + Int(rng.below(8) == 0), from: last?.to, to }
+      if rng.below(4) == 0 and last is some(mistake) {
+        path = "/moves?wafer={wafer}&at={hour(mistake.at)}&to={mistake.to else ""}"
+        expect admin().delete(path).status() == 204
+        _ = made[wafer].pop()
+      } else if rng.below(2) == 0 and report.from is some(lot) {
+        answer = take_lot(report.at, lot, to)
+        if answer.strip_prefix("200 ") is some(taken) {
+          for name in taken.words() { made[name].push((report, true)) }
+        }
+      } else if days.try_move(report.at, wafer, report.from, to) == "204" {
+        made[wafer].push((report, false))
+      }
+
+      before = move_rows()
+      for (sent, is_whole) in Set.of(made.values().flat_map(moves => moves)) {
+        if not is_whole { continue }
+        answer = take_lot(sent.at, sent.from else panic("it took a lot"), sent.to)
+        expect move_rows() == before
+        expect answer == "409 already_made -"
+        repeats += 1
+      }
+    }
+
+    expect repeats > 0
+  })
+}
+
 test "a whole lot that's sent again isn't moved twice, even if its wafers came straight back" {
   with_server(() => {
     expect arrive(1, "A", "w1 w2") == "204" and take_lot(2, "A", "B") == "200 w1 w2"

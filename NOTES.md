@@ -63,10 +63,11 @@ None.
 - An arrival, move or departure gets 409 if one of its wafers has already made it, between the same
   lots at the same time, even if it really went back in between. A retry under the same
   `idempotency-key` gets the first reply instead, even if some of its moves have been withdrawn.
-- So a whole-lot report can get 409 `already_made` too, but only if `empty_lot`, `lot_too_large` and
-  `moved_later` don't apply. None of those four names a `field`.
+- A whole-lot report's 409s name no `field`. A key that was used for another request gets 409
+  `key_reused` before the report is looked at, even if it's a repeat.
+- Whole-lot moves that were saved before the `add_move_whole_lot` migration count as listed ones.
 - A whole-lot report is saved as its wafers' moves. A wafer that's later reported to have been in the
-  lot at that time stays there, until a report takes it.
+  lot at that time stays there, until another report takes it.
 - A null for `wafers` or `whole_lot` gets 400, and isn't the same as leaving it out.
 - A wafer that has left may arrive again, and an emptied lot may be filled again.
 - Withdrawing a move leaves handling and inspections as they are, so they apply to the corrected move.

@@ -74,5 +74,14 @@ pub Migrations is db.Schema {
       "index_handling_by_equipment",
       "create index concurrently if not exists handling_by_equipment on handling (kind, name, lot, at)",
     ),
+    // If a whole-lot report made the move, this is the lot that it took. Otherwise it's null.
+    db.step("add_move_whole_lot", "alter table move add column whole_lot text"),
+    db.step(
+      "index_move_by_whole_lot",
+      """
+        create index concurrently if not exists move_by_whole_lot on move (whole_lot, at)
+        where whole_lot is not null
+        """,
+    ),
   ]
 }

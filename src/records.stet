@@ -91,7 +91,8 @@ fn load_rows(
   check_size(handlings.size, most_rows)
 
   moves = tx.all<MoveRow>("""
-    select * from {access.moves()} where move.wafer in (select member.wafer from {members} member)
+    select wafer, at, lot from {access.moves()}
+    where move.wafer in (select member.wafer from {members} member)
     order by move.wafer, move.step limit {most_rows + 1}
     """)
   check_size(moves.size, most_rows)

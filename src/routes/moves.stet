@@ -107,8 +107,9 @@ fn withdraw_move(recorder: Recorder, edit tx: Tx, which: WhichMove) {
   )
 }
 
-// A wafer's moves are numbered from 1.
-data SavedMove is Row { wafer: Text, step: Int, move: Move }
+// A wafer's moves are numbered from 1. `whole_lot` is the lot that the report took, and is none if
+// that listed its wafers.
+data SavedMove is Row { wafer: Text, step: Int, move: Move, whole_lot: Text? }
 
 // Each wafer's moves, in order. One that has never been in a lot has no entry.
 type Recent = Map<Text, List<SavedMove>>
@@ -122,7 +123,7 @@ fn move_wafers(recorder: Recorder, edit tx: Tx, wafers: [Name], source: Text?, m
     }
   }
 
-  save_moves(recorder, edit tx, wafers, recent, move)
+  save_moves(recorder, edit tx, wafers, recent, move, whole_lot: none)
 }
 
 fn move_whole_lot(recorder: Recorder, edit tx: Tx, lot: Text, move: Move) -> Taken {
@@ -140,15 +141,25 @@ fn move_whole_lot(recorder: Recorder, edit tx: Tx, lot: Text, move: Move) -> Tak
   // The reply names just the wafers that are moved, and each was then in the lot.
   claim save_moves.calls.size <= 1
   claim if succeeds {
-    any save_moves(_, _, moved, _, saved) returned _ { moved == result.wafers and saved == move }
+    any save_moves(_, _, moved, _, saved, _) returned _ { moved == result.wafers and saved == move }
   }
 
-  claim before save_moves(_, _, moved, checked, _) {
+  claim before save_moves(_, _, moved, checked, _, _) {
     (any recent_moves(_, _, _) returned loaded { identical(checked, loaded) })
       and every wafer in moved { lineage.belonged(made_by(checked, wafer), lot, move.at) }
   }
 
+  // Nothing is saved if an earlier copy's moves are found, and a later copy can find these.
+  claim before save_moves(_, _, _, _, saved, marked) {
+    marked == lot and was_taken_whole(_, lot, saved) returned false
+  }
+
   reports.check_time(move.at, "at")
+
+  // The lot may have other wafers at that time by now, so their own moves wouldn't show a repeat.
+  if was_taken_whole(edit tx, lot, move) {
+    fail error.conflict("the whole lot has already made that move", code: "already_made")
+  }
 
   // They're sorted here, since the database may not order names by their bytes.
   wafers = records.wafers_in(edit tx, lot, move.at, most_wafers + 1).sorted()
@@ -157,26 +168,43 @@ fn move_whole_lot(recorder: Recorder, edit tx: Tx, lot: Text, move: Move) -> Tak
     fail lot_conflict(refusal)
   }
 
-  save_moves(recorder, edit tx, wafers, recent, move)
+  save_moves(recorder, edit tx, wafers, recent, move, whole_lot: lot)
   Taken { wafers }
+}
+
+// Whether any move stands that was made by a whole-lot report with these lots and this time.
+fn was_taken_whole(edit tx: Tx, lot: Text, move: Move) -> Bool {
+  tx.one<Text>("""
+    select wafer from {access.moves()}
+    where whole_lot = {lot} and at = {move.at} and lot is not distinct from {move.lot} limit 1
+    """)
+    is not none
 }
 
 fn made_by(recent: Recent, wafer: Str) -> List<Move> {
   (recent.get(wafer) else []).map(saved => saved.move)
 }
 
-fn save_moves(recorder: Recorder, edit tx: Tx, wafers: [Text], recent: Recent, move: Move) {
+fn save_moves(
+  recorder: Recorder,
+  edit tx: Tx,
+  wafers: [Text],
+  recent: Recent,
+  move: Move,
+  whole_lot: Text?,
+) {
   claim reports.add_rows.calls.size <= 1
   claim if succeeds {
     any reports.add_rows<access.Moves, SavedMove, Str>(rows: added) returned _ {
-      added.size == wafers.size
-        and every i, row in added { row.wafer == wafers[i] and row.move == move }
+      added.size == wafers.size and every i, row in added {
+        row.wafer == wafers[i] and row.move == move and row.whole_lot == whole_lot
+      }
     }
   }
 
   rows = wafers.map(wafer => {
     made = recent.get(wafer) else []
-    SavedMove { wafer, step: (made.last()?.step else 0) + 1, move }
+    SavedMove { wafer, step: (made.last()?.step else 0) + 1, move, whole_lot }
   })
 
   _ = reports.add_rows(edit tx, access.moves_for(recorder), rows, row => row.wafer[..])
@@ -186,7 +214,7 @@ fn save_moves(recorder: Recorder, edit tx: Tx, wafers: [Text], recent: Recent, m
 // that it made at that very moment, and the one before those.
 fn recent_moves(edit tx: Tx, wafers: [Text], at: Moment) -> Recent {
   rows = tx.all<SavedMove>("""
-    select wafer, step, at, lot
+    select wafer, step, at, lot, whole_lot
     from (
       select *, lead(at) over (partition by wafer order by step) as until
       from {access.moves()} where wafer = any({wafers})) stay

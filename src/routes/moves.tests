@@ -3,7 +3,9 @@ import random
 import tasks
 import server/scenarios { Reply }
 import server/test_db
+import /src/database
 import /src/days
+import /src/main
 import /src/scenes {
   admin, arrive, depart, handle, hour, journey_of, june, lot_report, move, outcome, take_lot,
   with_server, with_two_lots,
@@ -396,6 +398,19 @@ test "whatever is reported or withdrawn since, a whole lot that's sent again cha
 test "a whole lot that's sent again isn't moved twice, even if its wafers came straight back" {
   with_server(() => {
     expect arrive(1, "A", "w1 w2") == "204" and take_lot(2, "A", "B") == "200 w1 w2"
+    expect take_lot(2, "A", "B") == "409 already_made -"
+    expect take_lot(2, "B", "A") == "200 w1 w2" and arrive(2, "A", "w0") == "204"
+    expect take_lot(2, "A", "B") == "409 already_made -"
+
+    // That comes before moved_later.
+    expect depart(3, "A", each("w0", "w1", "w2")) == "204"
+    expect take_lot(2, "A", "B") == "409 already_made -" and saved_moves() == 8
+  })
+}
+
+test "a whole lot isn't taken if its wafers were listed for that move, and came straight back" {
+  with_server(() => {
+    expect arrive(1, "A", "w1 w2") == "204" and move(2, "A", "B", "w1 w2") == "204"
     expect take_lot(2, "A", "B") == "409 empty_lot -"
     expect take_lot(2, "B", "A") == "200 w1 w2" and arrive(2, "A", "w0") == "204"
     expect take_lot(2, "A", "B") == "409 already_made -"
@@ -406,7 +421,28 @@ test "a whole lot that's sent again isn't moved twice, even if its wafers came s
   })
 }
 
-test "a retry with its key gets the same wafers, and one without takes any that were missed" {
+test "a whole-lot report with another time, or another lot at either end, isn't a repeat" {
+  with_server(() => {
+    expect arrive(1, "A", "w1") == "204" and take_lot(2, "A", "B") == "200 w1"
+    others: List<(Int, Text, Text?)> = [(2, "C", "B"), (2, "A", "C"), (2, "A", none), (3, "A", "B")]
+    for index, (at, from, to) in others {
+      expect arrive(1, from, "new{index}") == "204" and take_lot(at, from, to) == "200 new{index}"
+    }
+  })
+}
+
+test "moves from before whole-lot reports were marked don't make one a repeat" {
+  unmarked: Sql = """
+    insert into move values ('w1', 1, '2027-02-28T01:00Z', 'A'), ('w2', 1, '2027-02-28T01:00Z', 'A');
+    insert into move values ('w1', 2, '2027-02-28T02:00Z', null)
+    """
+  test_db.run(main.main, database.Migrations.steps[..8], inserts: [unmarked], () => {
+    expect take_lot(2, "A") == "200 w2" and take_lot(2, "A") == "409 already_made -"
+    expect lot_of("w1") is none and withdraw(2, "") == "204" and lot_of("w1") == "A"
+  })
+}
+
+test "a retry with its key gets the same wafers, and one that was missed has to be listed" {
   with_server(() => {
     expect arrive(1, "A", "w1 w2") == "204"
     client = admin().with_header("idempotency-key", "k")
@@ -415,7 +451,7 @@ test "a retry with its key gets the same wafers, and one without takes any that 
 
     expect scenes.post_whole_lot(client, 3, "A", none).body == `{"wafers":["w1","w2"]}`
     expect lot_of("w1") == "A" and lot_of("late") == "A"
-    expect take_lot(3, "A") == "200 late w1"
+    expect take_lot(3, "A") == "409 already_made -" and depart(3, "A", "late w1") == "204"
   })
 }
 
@@ -438,6 +474,19 @@ test "when several reports want one whole lot at once, only one gets it" {
     outcomes = simulate(only: [], () => tasks.map_index(3, i => take_lot(2, "A", "L{i}")))
     expect outcomes.sorted() == ["200 w1 w2", "409 empty_lot -", "409 empty_lot -"]
     expect saved_moves() == 4
+  })
+}
+
+test "when copies of a whole-lot report race with one that refills the lot, only one is taken" {
+  with_server(() => {
+    expect arrive(1, "A", "w1 w2") == "204"
+    outcomes = simulate(only: [], () => {
+      tasks.map_index(3, i => if i == 1 { arrive(1, "A", "late") } else { take_lot(2, "A") })
+    })
+
+    copies = [outcomes[0], outcomes[2]].sorted()
+    taken = if lot_of("late") is none { "200 late w1 w2" } else { "200 w1 w2" }
+    expect outcomes[1] == "204" and copies == [taken, "409 already_made -"]
   })
 }
 

@@ -61,6 +61,24 @@ test "a move that's sent again is refused, and its key protects it even if the w
   })
 }
 
+test "for a day, a batch that's retried with its key doesn't bring back a withdrawn record" {
+  with_server(() => {
+    expect arrive(1, "A", "w1 w2 w3") == "204"
+    (report, path) = each(
+      (Report.handlings, "/handlings?lot=A&at={hour(2)}&kind=station&name=w1"),
+      (Report.inspections, "/inspections?wafer=w1&at={hour(2)}&result=clean"),
+    )
+    client = admin().with_header("idempotency-key", "k")
+    first = report.send(client).body
+    expect admin().delete(path).status() == 204
+
+    scenarios.wait(24h - 5m)
+    expect report.send(client).body == first and report.saved_rows() == 2
+    scenarios.wait(10m)
+    expect report.send(client).body == `{"added":1,"repeated":2}`
+  })
+}
+
 test "no report brings in a name with any kind of space at either end" {
   set_time_limit(120s)
   with_server(() => {

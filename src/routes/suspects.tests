@@ -115,6 +115,39 @@ test "engineers who ask while a report comes in see all of it or none" {
   })
 }
 
+// ## An inspection that comes before the suspects
+
+fn names(prefix: Str, from: Int, to: Int) -> Text {
+  List.filled_by(to - from, n => "{prefix}{from + n}").join(" ")
+}
+
+test "a routine early inspection doesn't put the station that every wafer passes first" {
+  with_server(() => {
+    expect arrive(scenes.june(8), "A", names("a", 0, 25)) == "204"
+    expect arrive(scenes.june(8), "B", names("b", 0, 75)) == "204"
+    for lot in ["A", "B"] { handled("09:00", lot, "station", "SCRIBE") }
+    inspect(scenes.june(10), "clean", "{names("a", 0, 25)} {names("b", 0, 75)}")
+    handled("11:00", "A", "carrier", "BAD")
+    for lot in ["A", "B"] { handled("12:00", lot, "station", "PACK") }
+    inspect(scenes.june(13), "scratched", "{names("a", 0, 4)} b0")
+    inspect(scenes.june(13), "clean", names("b", 1, 11))
+    expect scored("") == ["BAD 0.8 25/4/0/21", "PACK 0 100/5/10/85"]
+    expect scored("limit=1") == ["BAD 0.8 25/4/0/21"]
+    for query in ["", "limit=1"] {
+      expect admin().get("/suspects?{query}").json_at("wafers")
+        == `{"touched":100,"damaged":5,"clean":10,"uninspected":85,"implicated":5}`
+    }
+
+    // No suspect touches these, so their early results count.
+    expect arrive(scenes.june(8), "C", names("c", 0, 10)) == "204"
+    handled("09:00", "C", "station", "SCRIBE")
+    inspect(scenes.june(10), "clean", names("c", 0, 10))
+    expect admin().get("/suspects").json_at("wafers")
+      == `{"touched":110,"damaged":5,"clean":20,"uninspected":85,"implicated":5}`
+    expect scored("") == ["BAD 0.8 25/4/0/21", "PACK 0.5 100/5/10/85"]
+  })
+}
+
 // ## One morning's suspects, when wafers also meet them at other times
 
 fn june(time: Str) -> Text { "2026-06-01T{time}:00Z" }

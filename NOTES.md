@@ -28,6 +28,8 @@ None.
     moves reported so far, and no other. Its reply names exactly those.
 16. Journeys, rankings and exposures are then just as if it had listed those wafers.
 17. Sending a whole-lot report again, while any of its moves stands, changes nothing.
+18. A wafer that suspects touched isn't in the clean total if it was only inspected before the first of
+    them had it.
 
 ## Other rules
 - A wafer that was only inspected before it met a suspect is uninspected for that suspect, and may be

@@ -77,11 +77,16 @@ pub data ModelSuspect { name: Text, points: Int, score: F64, counts: List<Int> }
 pub fn totals(wafers: [ModelWafer]) -> List<Int> {
   touched = wafers.filter(wafer => wafer.touched_by.size > 0)
   unharmed = touched.filter(wafer => not wafer.is_scratched)
+  blamed = Set.of(wafers.flat_map(wafer => wafer.blamed.keys()))
+  clean = unharmed.count(wafer => {
+    if wafer.touched_by.has_any(blamed) { wafer.cleared.has_any(blamed) } else { wafer.cleared.size > 0 }
+  })
+
   [
     touched.size,
     touched.count(wafer => wafer.is_scratched),
-    unharmed.count(wafer => wafer.cleared.size > 0),
-    unharmed.count(wafer => wafer.cleared.size == 0),
+    clean,
+    unharmed.size - clean,
     touched.count(wafer => wafer.blamed.size > 0),
   ]
 }
@@ -99,7 +104,7 @@ fn counts_for(wafers: [ModelWafer], equipment: Str) -> List<Int> {
 
 pub fn suspects(wafers: [ModelWafer]) -> List<ModelSuspect> {
   all_blaming = wafers.count(wafer => wafer.blamed.size > 0)
-  all_clean = max(wafers.count(wafer => not wafer.is_scratched and wafer.cleared.size > 0), 1)
+  all_clean = max(totals(wafers)[2], 1)
 
   var found = List<ModelSuspect>()
   for name in Set.of(wafers.flat_map(wafer => wafer.journey)) {

@@ -117,7 +117,7 @@ fn Wafer.times_with(self, log: HandlingLog, equipment: Equipment) -> List<Moment
 
 // ## The same in terms of the raw records, for claims
 
-spec fn Wafer.inherits(self, log: HandlingLog, record: Handling) -> Bool {
+pub spec fn Wafer.inherits(self, log: HandlingLog, record: Handling) -> Bool {
   log.has(record) and lineage.belonged(@moves, record.lot, record.at)
 }
 

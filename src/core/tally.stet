@@ -1,7 +1,8 @@
 // Counts the wafers that each carrier and station touched.
 import json { Json }
 import ./evidence { Verdict, Wafer }
-import ./handling { Equipment, HandlingLog }
+import ./findings
+import ./handling { Equipment, Handling, HandlingLog }
 
 pub data Factory { wafers: List<Wafer>, log: HandlingLog }
   where Set.of(wafers.map(wafer => wafer.name)).size == wafers.size
@@ -36,6 +37,13 @@ pub fn Factory.tally(self) -> Tally {
 
   // Nothing has more than its whole share of the implicated wafers, or of the clean ones.
   claim every _, counts in result.by_equipment { counts.are_within(result.overall) }
+
+  // A look that came before all of a wafer's suspects never adds it to the clean total.
+  claim result.overall.clean <= @wafers.count(wafer => {
+    not findings.is_scratched(wafer.inspections)
+      and not wafer.inspections.is_empty()
+      and not @only_saw_before_suspects(wafer)
+  })
 
   var overall = Counts {}, by_equipment = Map<Equipment, Counts>()
   for index, wafer in @wafers {
@@ -107,6 +115,20 @@ pub spec fn Tally.is_of(self, factory: Factory) -> Bool {
   are_totals_of(@overall, factory.wafers, factory.log) and every equipment: Equipment {
     are_counts_of(counts_in(@by_equipment, equipment), equipment, factory.wafers, factory.log)
   }
+}
+
+spec fn Factory.is_suspect(self, equipment: Equipment) -> Bool {
+  any wafer in @wafers { wafer.verdict(@log, equipment) is some(:implicated) }
+}
+
+// Suspects touched the wafer, and it was only inspected before the first of them had it.
+spec fn Factory.only_saw_before_suspects(self, wafer: Wafer) -> Bool {
+  (any record: Handling { wafer.inherits(@log, record) and @is_suspect(record.equipment) })
+    and every record: Handling {
+      if wafer.inherits(@log, record) and @is_suspect(record.equipment) {
+        every seen in wafer.inspections { seen.at < record.at }
+      }
+    }
 }
 
 pub spec fn Counts.are_within(self, overall: Counts) -> Bool {

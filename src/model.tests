@@ -79,7 +79,11 @@ pub fn totals(wafers: [ModelWafer]) -> List<Int> {
   unharmed = touched.filter(wafer => not wafer.is_scratched)
   blamed = Set.of(wafers.flat_map(wafer => wafer.blamed.keys()))
   clean = unharmed.count(wafer => {
-    if wafer.touched_by.has_any(blamed) { wafer.cleared.has_any(blamed) } else { wafer.cleared.size > 0 }
+    if wafer.touched_by.has_any(blamed) {
+      wafer.cleared.has_any(blamed)
+    } else {
+      wafer.cleared.size > 0
+    }
   })
 
   [

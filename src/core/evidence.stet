@@ -148,11 +148,28 @@ pub spec fn Wafer.verdict(self, log: HandlingLog, equipment: Equipment) -> Verdi
   if @vouches_for(log, equipment) { :clean } else { :uninspected }
 }
 
-// The verdict on all the equipment together, as if it were one machine.
-pub spec fn Wafer.overall_verdict(self, log: HandlingLog) -> Verdict? {
+pub spec fn is_suspect(equipment: Equipment, wafers: [Wafer], log: HandlingLog) -> Bool {
+  any wafer in wafers { wafer.implicates(log, equipment) }
+}
+
+// The verdict on all the equipment together. If this wafer met any of the suspects that `wafers`
+// implicate, it's only clean if it's clean for one of those.
+pub spec fn Wafer.overall_verdict(self, wafers: [Wafer], log: HandlingLog) -> Verdict? {
   if not any equipment: Equipment { @passed_through(log, equipment) } { return none }
   if any equipment: Equipment { @implicates(log, equipment) } { return :implicated }
   if findings.is_scratched(@inspections) { return :damaged_elsewhere }
+  if any equipment: Equipment {
+    @vouches_for(log, equipment) and is_suspect(equipment, wafers, log)
+  } {
+    return :clean
+  }
+
+  if any equipment: Equipment {
+    @passed_through(log, equipment) and is_suspect(equipment, wafers, log)
+  } {
+    return :uninspected
+  }
+
   if any equipment: Equipment { @vouches_for(log, equipment) } { :clean } else { :uninspected }
 }
 

@@ -29,39 +29,62 @@ fn Counts.add(edit self, verdict: Verdict) {
   }
 }
 
-// `overall` counts each wafer that anything touched, as if all the equipment were one machine.
+// `overall` counts each wafer that anything touched, once.
 pub data Tally { overall: Counts, by_equipment: Map<Equipment, Counts> }
 
 pub fn Factory.tally(self) -> Tally {
   claim result.is_of(self)
 
-  // Nothing has more than its whole share of the implicated wafers, or of the clean ones.
-  claim every _, counts in result.by_equipment { counts.are_within(result.overall) }
+  // The suspects that the totals go by are the ones that are ranked.
+  claim every equipment: Equipment {
+    @is_suspect(equipment) == (counts_in(result.by_equipment, equipment).implicated > 0)
+  }
+
+  // No suspect has more than its whole share of the implicated wafers, or of the clean ones.
+  claim every _, counts in result.by_equipment {
+    counts.implicated == 0 or counts.are_within(result.overall)
+  }
 
   // A look that came before all of a wafer's suspects never adds it to the clean total.
-  claim result.overall.clean <= @wafers.count(wafer => {
-    not findings.is_scratched(wafer.inspections)
-      and not wafer.inspections.is_empty()
-      and not @only_saw_before_suspects(wafer)
-  })
+  claim result.overall.clean <= @wafers.count(wafer => @may_count_as_clean(wafer))
 
+  suspects = @suspects()
   var overall = Counts {}, by_equipment = Map<Equipment, Counts>()
   for index, wafer in @wafers {
     invariant every equipment: Equipment {
       are_counts_of(counts_in(by_equipment, equipment), equipment, @wafers[..index], @log)
     }
 
-    invariant are_totals_of(overall, @wafers[..index], @log)
-    invariant every equipment: Equipment { counts_in(by_equipment, equipment).are_within(overall) }
+    invariant are_totals_of(overall, @wafers[..index], self)
+    invariant overall.clean <= @wafers[..index].count(each => @may_count_as_clean(each))
+    invariant every equipment: Equipment {
+      counts = counts_in(by_equipment, equipment)
+      if suspects.has(equipment) { counts.are_within(overall) } else { counts.implicated == 0 }
+    }
 
     verdicts = wafer.verdicts(@log)
     add_each(edit by_equipment, verdicts)
-    telling = most_telling(verdicts)
-    prove telling == wafer.overall_verdict(@log)
+    telling = most_telling(verdicts, suspects)
+    prove telling == wafer.overall_verdict(@wafers, @log)
     if telling is some(verdict) { overall.add(verdict) }
   }
 
   Tally { overall, by_equipment }
+}
+
+// The equipment that may have scratched a wafer.
+fn Factory.suspects(self) -> Set<Equipment> {
+  claim every equipment: Equipment { result.has(equipment) == @is_suspect(equipment) }
+
+  var found = Set<Equipment>()
+  for wafer in @wafers {
+    if not wafer.inspections.any(each => each.result == :scratched) { continue }
+    for equipment, verdict in wafer.verdicts(@log) {
+      if verdict == :implicated { found.add(equipment) }
+    }
+  }
+
+  found
 }
 
 // `day` is the first moment of a UTC day.
@@ -105,25 +128,41 @@ fn add_each<K: Key + Copy + Owned>(edit counts: Map<K, Counts>, verdicts: Map<K,
   }
 }
 
-fn most_telling(verdicts: Map<Equipment, Verdict>) -> Verdict? {
-  Verdict.all.first_where(wanted => verdicts.any((_, verdict) => verdict == wanted))
+// It goes by the suspects that the wafer met, if there are any. A clean result from before all of
+// them would shrink each one's share of the clean wafers, though it says nothing about them.
+fn most_telling(verdicts: Map<Equipment, Verdict>, suspects: Set<Equipment>) -> Verdict? {
+  on_suspects = Verdict.all.first_where(wanted => {
+    verdicts.any((equipment, verdict) => verdict == wanted and suspects.has(equipment))
+  })
+
+  on_suspects
+    else Verdict.all.first_where(wanted => verdicts.any((_, verdict) => verdict == wanted))
 }
 
 // ## For claims
 
 pub spec fn Tally.is_of(self, factory: Factory) -> Bool {
-  are_totals_of(@overall, factory.wafers, factory.log) and every equipment: Equipment {
+  are_totals_of(@overall, factory.wafers, factory) and every equipment: Equipment {
     are_counts_of(counts_in(@by_equipment, equipment), equipment, factory.wafers, factory.log)
   }
 }
 
 spec fn Factory.is_suspect(self, equipment: Equipment) -> Bool {
-  any wafer in @wafers { wafer.verdict(@log, equipment) is some(:implicated) }
+  evidence.is_suspect(equipment, @wafers, @log)
+}
+
+spec fn Factory.may_count_as_clean(self, wafer: Wafer) -> Bool {
+  (any record: Handling { wafer.inherits(@log, record) })
+    and not findings.is_scratched(wafer.inspections)
+    and not wafer.inspections.is_empty()
+    and not @was_only_seen_before_suspects(wafer)
 }
 
 // Suspects touched the wafer, and it was only inspected before the first of them had it.
-spec fn Factory.only_saw_before_suspects(self, wafer: Wafer) -> Bool {
-  (any record: Handling { wafer.inherits(@log, record) and @is_suspect(record.equipment) })
+spec fn Factory.was_only_seen_before_suspects(self, wafer: Wafer) -> Bool {
+  (any record: Handling {
+    wafer.inherits(@log, record) and @is_suspect(record.equipment)
+  })
     and every record: Handling {
       if wafer.inherits(@log, record) and @is_suspect(record.equipment) {
         every seen in wafer.inspections { seen.at < record.at }
@@ -162,13 +201,15 @@ pub spec fn are_counts_of(
       == wafers.count(wafer => wafer.verdict(log, equipment) is some(:uninspected))
 }
 
-pub spec fn are_totals_of(counts: Counts, wafers: [Wafer], log: HandlingLog) -> Bool {
-  counts.touched == wafers.count(wafer => wafer.overall_verdict(log) is not none)
+pub spec fn are_totals_of(counts: Counts, wafers: [Wafer], factory: Factory) -> Bool {
+  (all, log) = (factory.wafers, factory.log)
+  counts.touched == wafers.count(wafer => wafer.overall_verdict(all, log) is not none)
     and counts.touched == counts.damaged + counts.clean + counts.uninspected
-    and counts.implicated == wafers.count(wafer => wafer.overall_verdict(log) is some(:implicated))
-    and counts.clean == wafers.count(wafer => wafer.overall_verdict(log) is some(:clean))
+    and counts.implicated
+      == wafers.count(wafer => wafer.overall_verdict(all, log) is some(:implicated))
+    and counts.clean == wafers.count(wafer => wafer.overall_verdict(all, log) is some(:clean))
     and counts.uninspected
-      == wafers.count(wafer => wafer.overall_verdict(log) is some(:uninspected))
+      == wafers.count(wafer => wafer.overall_verdict(all, log) is some(:uninspected))
 }
 
 // Each day on which the equipment touched a wafer is there once, with its own counts, in order.

@@ -21,3 +21,19 @@ test "a clean look says nothing of what came after it" {
   expect found.by_equipment[station("B")] == Counts { touched: 1, uninspected: 1 }
   expect found.overall == Counts { touched: 1, clean: 1 }
 }
+
+test "a wafer that suspects touched is only clean in total if it's clean for one of them" {
+  found = factory([
+    ("damaged", "NXY", [clean(1), scratched(3)]),
+    ("before both", "NXY", [clean(1)]),
+    ("between them", "NXY", [clean(2)]),
+    ("met neither", "NM", [clean(1)]),
+  ]).tally()
+  expect found.overall == Counts { touched: 4, damaged: 1, clean: 2, uninspected: 1, implicated: 1 }
+  expect found.by_equipment[station("N")] == Counts { touched: 4, damaged: 1, clean: 3 }
+}
+
+test "an early result still counts if what came before it is a suspect too" {
+  found = factory([("early", "NX", [clean(1)]), ("damaged", "NX", [scratched(2)])]).tally()
+  expect found.overall == Counts { touched: 2, damaged: 1, clean: 1, implicated: 1 }
+}

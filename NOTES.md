@@ -30,6 +30,7 @@ None.
 17. Sending a whole-lot report again, while any of its moves stands, changes nothing.
 18. A wafer that suspects touched isn't in the clean total if it was only inspected before the first of
     them had it.
+19. A question or withdrawal is never carried out with part of its query ignored.
 
 ## Other rules
 - A wafer that was only inspected before it met a suspect is uninspected for that suspect, and may be

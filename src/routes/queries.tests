@@ -1,6 +1,8 @@
 import keys { KeyChecks }
-import server/scenarios
-import /src/scenes { admin, depart, hour, june, outcome, with_two_lots }
+import url { Param }
+import server/scenarios { Reply, anonymous }
+import server/test_db
+import /src/scenes { admin, depart, hour, inspect, june, outcome, with_two_lots }
 
 with scenarios
 with Keys, KeyChecks = scenes.test_keys()
@@ -14,5 +16,93 @@ test "a misspelled field refuses a question, and doesn't withdraw a departure" {
     expect depart(june(12), "A", "a1") == "204"
     expect outcome(admin().delete("/moves?wafer=a1&at={hour(june(12))}&too=B")) == "400 - too"
     expect admin().get("/exposure?kind=station&name=S").json_at("recall.0.wafers") == `["a1"]`
+  })
+}
+
+// A query with every field that the route takes, which it would carry out. A new route needs one.
+fn full_query(route: Str) -> Text {
+  (nine, noon) = (hour(june(9)), hour(june(12)))
+  match route {
+    "DELETE /moves" => "wafer=b1&at={hour(june(8))}&to=B"
+    "DELETE /handlings" => "lot=A&at={nine}&kind=station&name=S"
+    "DELETE /inspections" => "wafer=a1&at={noon}&result=scratched"
+    "GET /journey" => "wafer=a1"
+    "GET /suspects" => "from={nine}&to={noon}&limit=5"
+    "GET /exposure" => "kind=station&name=S&from={nine}&to={noon}"
+    else => panic("{route} has no query here")
+  }
+}
+
+fn questions_and_withdrawals() -> List<Text> {
+  scenarios.served_routes()
+    .filter(((method, path)) => method != "POST" and path != "/healthz")
+    .map(((method, path)) => "{method} {path}")
+}
+
+fn send(route: Str, query: Str) -> Reply {
+  if route.strip_prefix("GET ") is some(path) { return admin().get("{path}?{query}") }
+  admin().delete("{route.trim_prefix("DELETE ")}?{query}")
+}
+
+fn saved_records() -> List<Int> {
+  [
+    test_db.rows("select wafer from move").size,
+    test_db.rows("select lot from handling").size,
+    test_db.rows("select wafer from inspection").size,
+  ]
+}
+
+test "no question or withdrawal is carried out with part of its query ignored" {
+  set_time_limit(120s)
+  with_two_lots(() => {
+    inspect(june(12), "scratched", "a1")
+    routes = questions_and_withdrawals()
+    expect routes.size >= 6
+    any_route_takes =
+      routes.flat_map(route => url.parse_query(full_query(route))).map(each => copy each.name)
+    before = saved_records()
+    for route in routes {
+      query = full_query(route)
+      taken = url.parse_query(query)
+      for name in Set.of(any_route_takes + ["", "é", "a b", "a&b=\""]) {
+        // If the route takes this one, then it's been sent twice.
+        for value in ["x", ""] {
+          extra = url.build_query([Param { name, value }])
+          for sent in ["{extra}&{query}", "{query}&{extra}"] {
+            expect outcome(send(route, sent)) == "400 - {name}"
+          }
+        }
+      }
+
+      // It's the misspelled field that's named, and not the one that's then missing.
+      for index, field in taken {
+        for name in [
+          field.name.upper_ascii(),
+          field.name + "[]",
+          field.name + " ",
+          "?" + field.name,
+        ] {
+          var misspelled = copy taken
+          misspelled[index].name = name
+          expect outcome(send(route, url.build_query(misspelled))) == "400 - {name}"
+        }
+      }
+
+      expect outcome(send(route, "{query}&flag")) == "400 - flag"
+      expect saved_records() == before
+    }
+
+    // An escape in a name, or an & with nothing after it, doesn't make another field.
+    for route in routes {
+      query = full_query(route)
+      expect send(route, "&%{Int(query[0]).hex(2)}{query[1..]}&&").status() < 300
+    }
+  })
+}
+
+test "a caller who isn't allowed is told that first" {
+  with_two_lots(() => {
+    expect anonymous().get("/suspects?form=x").status() == 401
+    expect scenes.add_account("eve", "engineer").delete("/moves?too=B").status() == 403
   })
 }

@@ -71,6 +71,9 @@ None.
 - Whole-lot moves that were saved before the `add_move_whole_lot` migration count as listed ones.
 - A whole-lot report is saved as its wafers' moves. A wafer that's later reported to have been in the
   lot at that time stays there, until another report takes it.
+- A query's first unknown field is the one that's named, ahead of any that's missing or wrong, and even
+  if it has no value. A value with no name gets 400 with no `field`. An empty `from` or `to` is the same
+  as leaving it out. A POST's query isn't read.
 - A null for `wafers` or `whole_lot` gets 400, and isn't the same as leaving it out.
 - A wafer that has left may arrive again, and an emptied lot may be filled again.
 - Withdrawing a move leaves handling and inspections as they are, so they apply to the corrected move.

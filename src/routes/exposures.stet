@@ -10,6 +10,7 @@ import /src/core/names { Name }
 import /src/core/tally { Day, Factory }
 import /src/records { Records }
 import ./analyses
+import ./queries { Strict }
 
 pub fn add_routes(edit router: http.Router<Text>) {
   router.with(analyses.options(), group => group.read("GET /exposure", show_exposure))
@@ -28,18 +29,18 @@ data Answer is Json {
   days: List<Day>,
 }
 
-fn show_exposure(_: SignedIn<Text>, request: http.Request, question: Question) -> Answer {
+fn show_exposure(_: SignedIn<Text>, request: http.Request, query: Strict<Question>) -> Answer {
   // It only loads for equipment that's known, and for the equipment and period in the question.
   claim before records.load_touched(_, wanted, asked, _) {
-    question.is_about(wanted)
-      and asked.from == question.from
-      and asked.to == question.to
+    query.fields.is_about(wanted)
+      and asked.from == query.fields.from
+      and asked.to == query.fields.to
       and records.has_any_handling(equipment: wanted) returned true
   }
 
   // The reply is all of the exposure for what was loaded, with the sizes that the database counted.
   claim before assess(given, wanted) {
-    question.is_about(wanted)
+    query.fields.is_about(wanted)
       and any records.load_touched(_, _, _, _) returned loaded { identical(given, loaded) }
   }
 
@@ -52,6 +53,7 @@ fn show_exposure(_: SignedIn<Text>, request: http.Request, question: Question) -
     any answer(_, _) returned sent { identical(result, sent) }
   }
 
+  question = query.fields
   equipment = Equipment { kind: question.kind, name: question.name }
   period = analyses.checked_period(question.from, question.to)
   analyses.in_turn(() => {

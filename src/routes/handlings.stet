@@ -7,6 +7,7 @@ import server/verbs { Verbs }
 import /src/access { Recorder }
 import /src/core/handling { Equipment, Handling, Kind }
 import /src/core/names { Name, NewName }
+import ./queries { Strict }
 import ./reports { Batch, Receipt }
 
 pub fn add_routes(edit router: http.Router<Text>) {
@@ -53,7 +54,8 @@ fn known_lots(edit tx: Tx, lots: [Name]) -> Set<Text> {
 
 data WhichHandling is http.Query { lot: Name, at: Moment, kind: Kind, name: Name }
 
-fn withdraw_handling(recorder: Recorder, edit tx: Tx, which: WhichHandling) {
+fn withdraw_handling(recorder: Recorder, edit tx: Tx, query: Strict<WhichHandling>) {
+  which = query.fields
   tx.must_change("""
     delete from {access.handlings_for(recorder)}
     where lot = {which.lot} and at = {which.at} and kind = {which.kind} and name = {which.name}

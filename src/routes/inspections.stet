@@ -8,6 +8,7 @@ import server/verbs { Verbs }
 import /src/access { Recorder }
 import /src/core/findings { Outcome }
 import /src/core/names { Name }
+import ./queries { Strict }
 import ./reports { Batch, Receipt }
 
 pub fn add_routes(edit router: http.Router<Text>) {
@@ -50,7 +51,8 @@ fn known_wafers(edit tx: Tx, wafers: [Name]) -> Set<Text> {
 
 data WhichInspection is http.Query { wafer: Name, at: Moment, result: Outcome }
 
-fn withdraw_inspection(recorder: Recorder, edit tx: Tx, which: WhichInspection) {
+fn withdraw_inspection(recorder: Recorder, edit tx: Tx, query: Strict<WhichInspection>) {
+  which = query.fields
   tx.must_change("""
     delete from {access.inspections_for(recorder)}
     where wafer = {which.wafer} and at = {which.at} and result = {which.result}

@@ -10,6 +10,7 @@ import /src/core/handling { Handling, HandlingLog, Kind }
 import /src/core/lineage { Move, Moves, Stay }
 import /src/core/names { Name }
 import /src/records
+import ./queries { Strict }
 
 pub fn add_routes(edit router: http.Router<Text>) {
   router.with(
@@ -30,8 +31,8 @@ data Journey is Json {
   inspections: List<Inspection>,
 }
 
-fn show_journey(_: SignedIn<Text>, edit tx: Tx, query: OfWafer) -> Journey {
-  wafer = query.wafer
+fn show_journey(_: SignedIn<Text>, edit tx: Tx, query: Strict<OfWafer>) -> Journey {
+  wafer = query.fields.wafer
 
   // allow(slow-guard): The database keeps this order, and one more pass over a few moves is cheap.
   moves: Moves = tx.all<Move>("select * from {access.moves()} where wafer = {wafer} order by step")

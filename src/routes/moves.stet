@@ -9,6 +9,7 @@ import /src/access { Recorder }
 import /src/core/lineage { LotRefusal, Move, Refusal, most_wafers }
 import /src/core/names { Name, NewName }
 import /src/records
+import ./queries { Strict }
 import ./reports
 
 pub fn add_routes(edit router: http.Router<Text>) {
@@ -92,7 +93,8 @@ fn leave_lot(
 data WhichMove is http.Query { wafer: Name, at: Moment, to: Name? = none }
 
 // Only the latest can go, since each move was checked against the one before it.
-fn withdraw_move(recorder: Recorder, edit tx: Tx, which: WhichMove) {
+fn withdraw_move(recorder: Recorder, edit tx: Tx, query: Strict<WhichMove>) {
+  which = query.fields
   saved = error.found(
     tx.one<SavedMove>(
       "select * from {access.moves()} where wafer = {which.wafer} order by step desc limit 1"

@@ -2,7 +2,7 @@ import keys { KeyChecks }
 import url { Param }
 import server/scenarios { Reply, anonymous }
 import server/test_db
-import /src/scenes { admin, depart, hour, inspect, june, outcome, with_two_lots }
+import /src/scenes { admin, depart, handle, hour, inspect, june, outcome, with_two_lots }
 
 with scenarios
 with Keys, KeyChecks = scenes.test_keys()
@@ -56,6 +56,9 @@ test "no question or withdrawal is carried out with part of its query ignored" {
   set_time_limit(120s)
   with_two_lots(() => {
     inspect(june(12), "scratched", "a1")
+
+    // So S is still known once its other record is withdrawn.
+    handle(june(10), "A", "station", "S")
     routes = questions_and_withdrawals()
     expect routes.size >= 6
     any_route_takes =
@@ -64,7 +67,7 @@ test "no question or withdrawal is carried out with part of its query ignored" {
     for route in routes {
       query = full_query(route)
       taken = url.parse_query(query)
-      for name in Set.of(any_route_takes + ["", "é", "a b", "a&b=\""]) {
+      for name in Set.of(any_route_takes + ["é", "a b", "a&b=\""]) {
         // If the route takes this one, then it's been sent twice.
         for value in ["x", ""] {
           extra = url.build_query([Param { name, value }])
@@ -89,6 +92,10 @@ test "no question or withdrawal is carried out with part of its query ignored" {
       }
 
       expect outcome(send(route, "{query}&flag")) == "400 - flag"
+      for sent in ["=x&{query}", "=&{query}", "{query}&=x", "{query}&="] {
+        expect outcome(send(route, sent)) == "400 - -"  // There's no name to give.
+      }
+
       expect saved_records() == before
     }
 

@@ -7,6 +7,7 @@ import /src/core/handling { Equipment }
 import /src/core/suggestions { Shortlist }
 import /src/records
 import ./analyses
+import ./queries { Strict }
 
 pub fn add_routes(edit router: http.Router<Text>) {
   router.with(analyses.options(), group => group.read("GET /suspects", show_suspects))
@@ -15,16 +16,20 @@ pub fn add_routes(edit router: http.Router<Text>) {
 // The limit applies to each of the answer's lists.
 data Question is http.Query { from: Moment? = none, to: Moment? = none, limit: Limit = 20 }
 
-fn show_suspects(_: SignedIn<Text>, request: http.Request, question: Question) -> Answer {
+fn show_suspects(_: SignedIn<Text>, request: http.Request, query: Strict<Question>) -> Answer {
   // The reply is the answer for the analysis of what was loaded, for the period that was asked
   // about.
-  claim before records.load(_, asked, _) { asked.from == question.from and asked.to == question.to }
+  claim before records.load(_, asked, _) {
+    asked.from == query.fields.from and asked.to == query.fields.to
+  }
+
   claim before analyze(given) {
     any records.load(_, _, _) returned loaded { identical(given, loaded) }
   }
 
   claim before answer(analysis, _, limit) {
-    limit == question.limit and any analyze(_) returned analyzed { identical(analysis, analyzed) }
+    limit == query.fields.limit
+      and any analyze(_) returned analyzed { identical(analysis, analyzed) }
   }
 
   claim if succeeds {
@@ -33,13 +38,15 @@ fn show_suspects(_: SignedIn<Text>, request: http.Request, question: Question) -
 
   // A period's shortlist is always looked up, and what's found is what the answer leaves out.
   claim before answer(analysis, met_both, _) {
-    if (question.from is not none or question.to is not none) and analysis.shortlist is some(list) {
+    if (query.fields.from is not none or query.fields.to is not none)
+        and analysis.shortlist is some(list) {
       any that_met_both(_, asked) returned found { asked == list and found == met_both }
     } else {
       met_both.is_empty()
     }
   }
 
+  question = query.fields
   period = analyses.checked_period(question.from, question.to)
   analyses.in_turn(() => {
     // Which journeys to look up depends on the ranking, so the snapshot stays open while that's

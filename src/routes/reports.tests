@@ -79,6 +79,17 @@ test "for a day, a batch that's retried with its key doesn't bring back a withdr
   })
 }
 
+test "an invisible character at the end of a name doesn't make one station look like two" {
+  scenes.with_two_lots(() => {
+    at = scenes.june(10)
+    hidden = scenes.handling_record(hour(at), "B", "station", "S\u{2060}")
+    expect outcome(scenes.post_batch("handlings", [hidden])) == "400 - handlings[0].name"
+    expect arrive(at, "A", "\u{ad}w") == "400 - wafers[0]"
+    expect move(at, "A", "C\u{2060}", "a1") == "400 - to"
+    scenes.handle(at, "B", "station", "S\u{2060}2")
+  })
+}
+
 test "no report brings in a name with any kind of space at either end" {
   set_time_limit(120s)
   with_server(() => {

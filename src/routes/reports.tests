@@ -1,5 +1,6 @@
 import json
 import keys { KeyChecks }
+import unicode
 import server/scenarios { Reply, TestClient }
 import server/test_db
 import /src/scenes { admin, arrive, hour, move, outcome, with_server }
@@ -90,14 +91,26 @@ test "an invisible character at the end of a name doesn't make one station look 
   })
 }
 
-test "no report brings in a name with any kind of space at either end" {
+fn format_characters() -> List<Char> {
+  ranges = unicode.category_ranges("Cf") else panic("that's a category")
+  ranges.chunks(2)
+    .list()
+    .flat_map(ends => List.filled_by(ends[1] - ends[0] + 1, n => u32(ends[0] + n)))
+    .filter_map(n => Char.of(n))
+}
+
+expect ['\u{ad}', '\u{200b}', '\u{2060}', '\u{feff}', '\u{e007f}'].all(
+  c => format_characters().has(c)
+)
+
+test "no report brings in a name with any space or format character at either end" {
   set_time_limit(120s)
   with_server(() => {
     expect arrive(1, "A", "w1") == "204"
     spaces =
       List.filled_by(0x3001, n => u32(n)).filter_map(n => Char.of(n)).filter(c => c.is_space())
-    for space in spaces + ['\u{200b}', '\u{feff}'] {
-      for name in ["X{space}", "{space}X"] {
+    for unseen in spaces + format_characters() {
+      for name in ["X{unseen}", "{unseen}X"] {
         expect arrive(1, name, "w2") == "400 - lot" and move(2, "A", name, "w1") == "400 - to"
         arrival = json.object().put("at", hour(1)).put("lot", "A").put("wafers", [name]).finish()
         expect outcome(admin().post("/arrivals", arrival)) == "400 - wafers[0]"
@@ -107,20 +120,39 @@ test "no report brings in a name with any kind of space at either end" {
     }
 
     expect move(2, "A", "ロット\u{3000}7", "w1") == "204"
+
+    // Inside a name, only those that change the text's direction are refused, as they are anywhere.
+    for c in format_characters() {
+      expect arrive(1, "A", "w{c}2")
+        == if c.is_unsafe_to_print() { "400 - wafers[0]" } else { "204" }
+    }
   })
 }
 
 test "records that were saved with such a name can still be read, moved on and withdrawn" {
   with_server(() => {
-    (name, in_query) = ("X\u{a0}", "X%C2%A0")
+    (name, in_query) =
+      each(("X\u{a0}", "X%C2%A0"), ("X\u{2060}", "X%E2%81%A0"), ("\u{ad}X", "%C2%ADX"))
     with db.Pool = db.new_pool(), db.Db = test_db.of_scene() {
       expect db.execute("insert into move values ({name}, 1, '2027-02-28T01:00Z', {name})") == 1
       expect db.execute("insert into handling select lot, at, 'carrier', lot from move") == 1
     }
 
     expect scenes.journey_of(in_query) == name
+    expect admin().get("/exposure?kind=carrier&name={in_query}").text_at("hold.0.lot") == name
+    scenes.handle(1, name, "station", "S")
+    scenes.inspect(1, "clean", name)
+    expect admin().delete("/inspections?wafer={in_query}&at={hour(1)}&result=clean").status() == 204
     path = "/handlings?lot={in_query}&at={hour(1)}&kind=carrier&name={in_query}"
     expect admin().delete(path).status() == 204
     expect move(2, name, "A", name) == "204" and scenes.depart(3, "A", name) == "204"
+    for rest in ["at={hour(3)}", "at={hour(2)}&to=A"] {
+      expect admin().delete("/moves?wafer={in_query}&{rest}").status() == 204
+    }
+
+    expect scenes.take_lot(2, name) == "200 {name}"
+    for rest in ["at={hour(2)}", "at={hour(1)}&to={in_query}"] {
+      expect admin().delete("/moves?wafer={in_query}&{rest}").status() == 204
+    }
   })
 }

@@ -57,9 +57,9 @@ None.
   uninspected for it too. Equal suggestions are ordered by name. There are none unless there are two
   suspects.
 - Names are compared exactly, and a wafer keeps its name for life. One has 1 to 100 characters, with
-  no control character and no space of any kind at either end. If one was already saved with a space
-  from outside ASCII, it's only refused in an arrival, as a move's `to` and as new handling's `name`.
-  A carrier and a station may share a name.
+  no control character, and no space or format character at either end. If one was already saved with a
+  format character there, or a space from outside ASCII, it's only refused in an arrival, as a move's
+  `to` and as new handling's `name`. A carrier and a station may share a name.
 - A report's time is from 1970 until five minutes from now, and is kept to the microsecond.
 - Handling is refused for a lot that has never had a wafer, and an inspection for a wafer that has
   never been in a lot. Handling of a lot that was empty at the time is kept, and touches nothing.

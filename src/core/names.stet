@@ -1,3 +1,5 @@
+import unicode
+
 // The factory's own name for a wafer, a lot, a carrier or a station. Names are compared exactly, so
 // a stray space would make one thing look like two.
 pub type Name = Text
@@ -7,12 +9,13 @@ pub type Name = Text
 
 // For a name that a report may be the first to use. Saved records may have names that this refuses,
 // so use Name to refer to one of those.
-pub type NewName = Name where not has_space_at_an_end(it), "can't have a space at either end"
+pub type NewName = Name
+  where not has_unseen_end(it), "can't have a space or a format character at either end"
 
-fn has_space_at_an_end(name: Str) -> Bool {
+fn has_unseen_end(name: Str) -> Bool {
   chars = name.char_list()
-  [chars.first(), chars.last()].any(end => end is some(c) and is_any_space(c))
+  [chars.first(), chars.last()].any(end => end is some(c) and is_unseen(c))
 }
 
-// `is_space` leaves out the two that have no width. The second is also the byte order mark.
-fn is_any_space(c: Char) -> Bool { c.is_space() or c is '\u{200b}' | '\u{feff}' }
+// The format characters include the spaces that have no width, and the soft hyphen.
+fn is_unseen(c: Char) -> Bool { c.is_space() or unicode.category(c) == :format }

@@ -148,6 +148,28 @@ test "wafers that have left still count, and a damaged one keeps its first scrat
   })
 }
 
+test "a shipped wafer that's found scratched keeps its departure, until it comes back" {
+  scenes.with_two_lots(() => {
+    departed(june(1, 12), "A", "a1")
+    inspected(june(1, 13), "scratched", "a1 a2")
+    of_s = "/exposure?kind=station&name=S"
+    reply = admin().get(of_s)
+    expect reply.json_at("hold") == "[]" and reply.json_at("recall") == "[]"
+    expect reply.json_at("damaged")
+      == `[{"wafer":"a1","departure":{"lot":"A","left":"2026-06-01T12:00:00.000Z"},`
+        + `"found":"2026-06-01T13:00:00.000Z","implicated":true},`
+        + `{"wafer":"a2","lot":"A","found":"2026-06-01T13:00:00.000Z","implicated":true}]`
+
+    arrived(june(1, 14), "R", "a1")
+    expect admin().get(of_s).json_at("damaged.0")
+      == `{"wafer":"a1","lot":"R","found":"2026-06-01T13:00:00.000Z","implicated":true}`
+
+    departed(june(1, 15), "R", "a1")
+    expect admin().get(of_s).json_at("damaged.0.departure")
+      == `{"lot":"R","left":"2026-06-01T15:00:00.000Z"}`
+  })
+}
+
 test "handling at the moment of a move touches the wafer that joins, and not the one that leaves" {
   with_two_days(() => {
     polished(june(2, 11), "B")

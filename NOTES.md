@@ -31,6 +31,7 @@ None.
 18. A wafer that suspects touched isn't in the clean total if it was only inspected before the first of
     them had it.
 19. A question or withdrawal is never carried out with part of its query ignored.
+20. Each wafer in `damaged` has either the lot that it's in or its latest departure, and never both.
 
 ## Other rules
 - A wafer that was only inspected before it met a suspect is uninspected for that suspect, and may be

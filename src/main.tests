@@ -148,7 +148,9 @@ fn read_exposure(answer: json.Doc) -> ModelExposure {
       .map(each => (each.at("lot").text(), hour_of(each.at("left")), names(each))),
     damaged: answer.at("damaged").items().map(each => {
       (wafer, lot) = (each.at("wafer").text(), each.at("lot").opt_text())
-      (wafer, lot, hour_of(each.at("found")), each.at("implicated").bool())
+      gone = each.at("departure")
+      departure = gone.at("lot").opt_text().map(from => (copy from, hour_of(gone.at("left"))))
+      (wafer, lot, departure, hour_of(each.at("found")), each.at("implicated").bool())
     }),
     days: answer.at("days")
       .items()
@@ -173,7 +175,8 @@ fn check_exposures(events: [Event], period: Hours) {
     named = (answer.hold + answer.recall).flat_map(entry => entry.2)
     expect named.size == Set.of(named).size == answer.totals[3]
     expect answer.totals[0] == answer.totals[1..].sum()
-    implicated = answer.damaged.count(each => each.3)
+    expect answer.damaged.all(each => (each.1 is none) != (each.2 is none))
+    implicated = answer.damaged.count(each => each.4)
     match suspects.at("suspects").items().first_where(each => equipment(each) == "{kind} {name}") {
       some(suspect) => {
         ranked = counts(suspect.at("wafers"))

@@ -193,7 +193,7 @@ pub data ModelExposure {
   totals: List<Int>,
   hold: List<(Text, Int, List<Text>)>,
   recall: List<(Text, Int, List<Text>)>,
-  damaged: List<(Text, Text?, Int, Bool)>,
+  damaged: List<(Text, Text?, (Text, Int)?, Int, Bool)>,
   days: List<(Int, List<Int>)>,
 }
 
@@ -214,14 +214,15 @@ pub fn exposure(events: [Event], period: Hours, equipment: Str) -> ModelExposure
   })
 
   damaged = touched.filter_map(wafer => {
-    (copy wafer.name, copy wafer.lot, try wafer.found, wafer.blamed.has(equipment))
+    departure = wafer.departure.map(((left, lot)) => (copy lot, left))
+    (copy wafer.name, copy wafer.lot, departure, try wafer.found, wafer.blamed.has(equipment))
   })
 
   ModelExposure {
     totals: [touched.size, damaged.size, unharmed.size - at_risk.size, at_risk.size],
     hold,
     recall,
-    damaged: damaged.sorted_by(each => each.2),
+    damaged: damaged.sorted_by(each => each.3),
     days: daily_counts(events, period, equipment),
   }
 }

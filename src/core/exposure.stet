@@ -8,8 +8,10 @@ import ./tally { Day, Factory, Tally }
 
 pub data Totals is Json { touched: Int = 0, damaged: Int = 0, cleared: Int = 0, at_risk: Int = 0 }
 
-// `lot` is where it is now, and is none if it has left.
-pub data Damage is Json { wafer: Text, lot: Text?, found: Moment, implicated: Bool }
+pub data Departure is Json { lot: Text, left: Moment }
+
+// It has the `lot` that it's in now, or else its latest `departure`.
+pub data Damage is Json { wafer: Text, lot: Text?, departure: Departure?, found: Moment, implicated: Bool }
 
 // The at-risk wafers that are now in this lot.
 pub data Hold { lot: Text, wafers: List<Text> }
@@ -49,7 +51,7 @@ pub fn Exposure.of(factory: Factory, equipment: Equipment) -> Exposure {
     match standing {
       :damaged(found, implicated) => {
         totals.damaged += 1
-        damaged.push(Damage { wafer: wafer.name, lot: wafer.moves.last()?.lot, found, implicated })
+        damaged.push(Damage { wafer: wafer.name, lot: wafer.moves.last()?.lot, departure: none, found, implicated })
       }
       :cleared => totals.cleared += 1
       :at_risk => {
@@ -270,8 +272,18 @@ spec fn are_all_damaged(
       any wafer in wafers {
         wafer.name == each.wafer
           and wafer.moves.last()?.lot == each.lot
+          and each.says_where(wafer)
           and findings.is_first_scratch(wafer.inspections, each.found)
           and each.implicated == (wafer.verdict(log, equipment) is some(:implicated))
       }
     }
+}
+
+// Every damaged wafer can be traced, to the lot that it's in or to its latest departure.
+spec fn Damage.says_where(self, wafer: Wafer) -> Bool {
+  match (@lot, @departure) {
+    (some(lot), none) => lineage.is_at(wafer.moves, :in_lot(lot))
+    (none, some(departure)) => lineage.is_at(wafer.moves, :left(departure.left, departure.lot))
+    else => false
+  }
 }

@@ -11,7 +11,13 @@ pub data Totals is Json { touched: Int = 0, damaged: Int = 0, cleared: Int = 0, 
 pub data Departure is Json { lot: Text, left: Moment }
 
 // It has the `lot` that it's in now, or else its latest `departure`.
-pub data Damage is Json { wafer: Text, lot: Text?, departure: Departure?, found: Moment, implicated: Bool }
+pub data Damage is Json {
+  wafer: Text,
+  lot: Text?,
+  departure: Departure?,
+  found: Moment,
+  implicated: Bool,
+}
 
 // The at-risk wafers that are now in this lot.
 pub data Hold { lot: Text, wafers: List<Text> }
@@ -51,13 +57,12 @@ pub fn Exposure.of(factory: Factory, equipment: Equipment) -> Exposure {
     match standing {
       :damaged(found, implicated) => {
         totals.damaged += 1
-        damaged.push(Damage { wafer: wafer.name, lot: wafer.moves.last()?.lot, departure: none, found, implicated })
+        damaged.push(Damage.of(wafer, found, implicated))
       }
       :cleared => totals.cleared += 1
       :at_risk => {
         totals.at_risk += 1
-        place = lineage.place(wafer.moves) else panic("a wafer that was touched has been in a lot")
-        at_risk.get_or_insert(place, []).push(wafer.name)
+        at_risk.get_or_insert(place_of(wafer), []).push(wafer.name)
       }
     }
   }
@@ -83,6 +88,20 @@ pub fn Exposure.of(factory: Factory, equipment: Equipment) -> Exposure {
   }
 
   Exposure { totals, hold, recall, damaged, days: factory.days(equipment) }
+}
+
+fn place_of(touched: Wafer) -> Place {
+  lineage.place(touched.moves) else panic("a wafer that was touched has been in a lot")
+}
+
+fn Damage.of(wafer: Wafer, found: Moment, implicated: Bool) -> Damage {
+  var damage = Damage { wafer: wafer.name, lot: none, departure: none, found, implicated }
+  match place_of(wafer) {
+    :in_lot(lot) => damage.lot = lot
+    :left(left, lot) => damage.departure = Departure { lot, left }
+  }
+
+  damage
 }
 
 fn to_hold(at_risk: Map<Place, List<Text>>) -> List<Hold> {
@@ -271,7 +290,6 @@ spec fn are_all_damaged(
     and every each in damaged {
       any wafer in wafers {
         wafer.name == each.wafer
-          and wafer.moves.last()?.lot == each.lot
           and each.says_where(wafer)
           and findings.is_first_scratch(wafer.inspections, each.found)
           and each.implicated == (wafer.verdict(log, equipment) is some(:implicated))

@@ -144,7 +144,8 @@ test "wafers that have left still count, and a damaged one keeps its first scrat
       == `[{"lot":"A","left":"2026-06-02T12:00:00.000Z","wafers":["a4"]},`
         + `{"lot":"B","left":"2026-06-03T07:00:00.000Z","wafers":["a1"]}]`
     expect reply.json_at("damaged")
-      == `[{"wafer":"a2","found":"2026-06-02T10:00:00.000Z","implicated":true}]`
+      == `[{"wafer":"a2","departure":{"lot":"A","left":"2026-06-03T08:00:00.000Z"},`
+        + `"found":"2026-06-02T10:00:00.000Z","implicated":true}]`
   })
 }
 

@@ -21,13 +21,13 @@ def sql(statements):
     subprocess.run(["psql", os.environ["DATABASE_URL"], "-qc", statements], check=True)
 
 
-def fill(lot_size, result, inspected):
+def fill(lot_size, result, inspected, wafers=WAFERS):
     """Station WET handles each lot as many times as it has wafers, a day apart."""
     sql(f"""
         truncate move, handling, inspection;
         create temporary view wafer as
           select 'W' || n as name, 'L' || n / {lot_size} as lot, n % {lot_size} as slot
-          from generate_series(0, {WAFERS - 1}) n;
+          from generate_series(0, {wafers - 1}) n;
         insert into move select name, 1, '{at(0)}', lot from wafer;
         insert into handling
           select lot, timestamptz '{at(1)}' + slot * interval '24 hours', 'station', 'WET' from wafer;
@@ -56,6 +56,15 @@ def main():
 
         call("POST", "/departures", {"at": at(1000), "lot": "L0", "wafers": ["W0"]}, 204)
         assert exposure("one move too many", status=422)["code"] == "period_too_long"
+
+        # Half as many wafers have a million moves once they've all left.
+        fill(25, "scratched", at(2), WAFERS // 2)
+        sql(f"insert into move select wafer, 2, '{at(1000)}', null from move")
+        damaged = exposure("all damaged and shipped")["damaged"]
+        assert len(damaged) == WAFERS // 2
+        left = at(1000).replace("Z", ".000Z")
+        for each in damaged:
+            assert each["departure"] == {"lot": f"L{int(each['wafer'][1:]) // 25}", "left": left}, each
 
 
 main()

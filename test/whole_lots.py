@@ -27,6 +27,7 @@ def check_largest(letter):
         key = {"idempotency-key": f"k{ord(letter)}"}
         reply = timed(label, lambda: exchange("POST", "/departures", whole(1, lot="BIG"), key))
         assert reply == (200, {"wafers": wafers}), str(reply)[:300]
+    assert call("POST", "/departures", whole(1, lot="BIG"), 409)["code"] == "already_made"
     call("DELETE", f"/moves?wafer=extra&at={at(2)}&to=BIG", status=204)
 
 

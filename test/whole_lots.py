@@ -16,19 +16,19 @@ def whole(step, **lots):
     return {"at": at(step), "whole_lot": True, **lots}
 
 
-def check_largest(letter):
+def check_largest(lot, letter):
     """A retry only gets the first reply if that was small enough to keep."""
     wafers = [letter * 97 + "".join(chr(0x1F600 + int(d)) for d in f"{n:03}") for n in range(1000)]
-    arrive("BIG", wafers[::-1])
-    arrive("BIG", ["extra"], step=2)
-    assert call("POST", "/departures", whole(2, lot="BIG"), 409)["code"] == "lot_too_large"
+    arrive(lot, wafers[::-1])
+    arrive(lot, ["extra"], step=2)
+    assert call("POST", "/departures", whole(2, lot=lot), 409)["code"] == "lot_too_large"
 
     for label in ("the largest lot", "its retry"):
         key = {"idempotency-key": f"k{ord(letter)}"}
-        reply = timed(label, lambda: exchange("POST", "/departures", whole(1, lot="BIG"), key))
+        reply = timed(label, lambda: exchange("POST", "/departures", whole(1, lot=lot), key))
         assert reply == (200, {"wafers": wafers}), str(reply)[:300]
-    assert call("POST", "/departures", whole(1, lot="BIG"), 409)["code"] == "already_made"
-    call("DELETE", f"/moves?wafer=extra&at={at(2)}&to=BIG", status=204)
+    assert call("POST", "/departures", whole(1, lot=lot), 409)["code"] == "already_made"
+    call("DELETE", f"/moves?wafer=extra&at={at(2)}&to={lot}", status=204)
 
 
 def check_one_lot_at_once():
@@ -57,8 +57,8 @@ def main():
         check_one_lot_at_once()
 
         # One has the most bytes, and the other needs an escape.
-        for letter in ("\U0001F600", '"'):
-            check_largest(letter)
+        for lot, letter in (("BIG1", "\U0001F600"), ("BIG2", '"')):
+            check_largest(lot, letter)
         assert "deadlock" not in Path("server.log").read_text()
 
 

@@ -19,6 +19,20 @@ test "only staff hand out tokens, and a new token ends the last one" {
   })
 }
 
+test "the admin's account may have a second token, and replacing that doesn't end ADMIN_TOKEN" {
+  scenes.with_two_lots(() => {
+    reply = admin().post("/accounts/1/token", "")
+    expect reply.status() == 201
+    first = scenes.with_token("first", reply.text_at("token"))
+    expect first.get("/suspects").status() == 200 and admin().get("/suspects").status() == 200
+
+    second = scenes.with_token("second", admin().post("/accounts/1/token", "").text_at("token"))
+    expect first.get("/suspects").status() == 401
+    expect second.get("/suspects").status() == 200 and admin().get("/suspects").status() == 200
+    expect admin().post("/accounts/99/token", "").status() == 404
+  })
+}
+
 test "an engineer can't change the records, and nor can a stranger" {
   with_server(() => {
     engineer = add_account("eve", "engineer")

@@ -3,7 +3,8 @@ import tasks
 import server/scenarios { Reply }
 import server/test_db
 import /src/scenes {
-  admin, arrive, handle, handling_record, hour, journey_of, outcome, with_server,
+  admin, arrive, handle, handling_record, hour, journey_of, june, move, outcome, with_server,
+  with_two_lots,
 }
 
 with scenarios
@@ -63,5 +64,25 @@ test "a mistaken record can be withdrawn, and only that one goes" {
     path = "/handlings?lot=A&at={hour(2)}&kind=carrier&name=X"
     expect admin().delete(path).status() == 204 and admin().delete(path).status() == 404
     expect journey_of("w1") == "Y X X" and journey_of("w2") == "X"
+  })
+}
+
+test "a carrier only has a wafer that joins its lot once it's recorded again" {
+  with_two_lots(() => {
+    path = "/exposure?kind=carrier&name=C"
+    handle(june(9), "A", "carrier", "C")
+    expect move(june(10), "B", "A", "b1") == "204"
+    expect admin().get(path).json_at("hold") == `[{"lot":"A","size":3,"wafers":["a1","a2"]}]`
+
+    handle(june(10), "A", "carrier", "C")
+    expect admin().get(path).json_at("hold") == `[{"lot":"A","size":3,"wafers":["a1","a2","b1"]}]`
+  })
+}
+
+test "a batch of over 10000 records is refused whole" {
+  with_two_lots(() => {
+    records = List.filled_by(10_001, n => handling_record(hour(june(9)), "B", "station", "T{n}"))
+    expect outcome(post(records)) == "400 - handlings"
+    expect admin().get("/exposure?kind=station&name=T0").status() == 404
   })
 }

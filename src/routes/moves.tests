@@ -36,6 +36,12 @@ test "an arrival needs distinct wafers, tidy names and a time that has come" {
   })
 }
 
+test "an arrival of over 1000 wafers is refused" {
+  with_two_lots(() => {
+    expect arrive(june(8), "C", List.filled_by(1001, n => "w{n}").join(" ")) == "400 - wafers"
+  })
+}
+
 test "a wafer only leaves the lot that it's in, and not before it joined" {
   with_server(() => {
     expect arrive(1, "A", "w1 w2 w3") == "204"
@@ -452,6 +458,16 @@ test "a retry with its key gets the same wafers, and one that was missed has to 
     expect scenes.post_whole_lot(client, 3, "A", none).body == `{"wafers":["w1","w2"]}`
     expect lot_of("w1") == "A" and lot_of("late") == "A"
     expect take_lot(3, "A") == "409 already_made -" and depart(3, "A", "late w1") == "204"
+  })
+}
+
+test "a key that shipped one lot doesn't ship another" {
+  with_two_lots(() => {
+    client = admin().with_header("idempotency-key", "k")
+    first = scenes.post_whole_lot(client, june(12), "A", none)
+    expect first.status() == 200 and first.body == `{"wafers":["a1","a2"]}`
+    expect outcome(scenes.post_whole_lot(client, june(12), "B", none)) == "409 key_reused -"
+    expect lot_of("b1") == "B"
   })
 }
 

@@ -66,6 +66,16 @@ test "a period has the handling at its start and not at its end, and any inspect
   })
 }
 
+test "a limit is from 1 to 10000" {
+  scenes.with_two_lots(() => {
+    for limit in [0, 10_001] {
+      expect outcome(admin().get("/suspects?limit={limit}")) == "400 - limit"
+    }
+
+    expect admin().get("/suspects?limit=10000").status() == 200
+  })
+}
+
 test "a period with too many records is refused, and not ranked in part" {
   with_server(() => {
     expect arrive(0, "A", "w1") == "204"

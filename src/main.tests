@@ -3,7 +3,7 @@ import random
 import server/scenarios { anonymous }
 import ./days
 import ./model { Event, Hours, ModelExposure }
-import ./scenes { add_account, admin, hour, lot_report, with_server }
+import ./scenes { add_account, admin, hour, hour_of, lot_report, with_server }
 
 with scenarios
 with Keys, KeyChecks = scenes.test_keys()
@@ -138,15 +138,6 @@ test "in any period, a suggested wafer's journey has the suspect that it tests a
 
 // ## Exposure
 
-fn hour_of(node: json.Node) -> Int {
-  text = node.text()
-  for at in -72..24 {
-    if hour(at) == text { return at }
-  }
-
-  panic("{text} isn't one of the drawn hours")
-}
-
 fn names(entry: json.Node) -> List<Text> { entry.at("wafers").items().map(name => name.text()) }
 
 fn read_exposure(answer: json.Doc) -> ModelExposure {
@@ -159,16 +150,17 @@ fn read_exposure(answer: json.Doc) -> ModelExposure {
       .map(each => (each.at("lot").text(), each.at("size").int(), names(each))),
     recall: answer.at("recall")
       .items()
-      .map(each => (each.at("lot").text(), hour_of(each.at("left")), names(each))),
+      .map(each => (each.at("lot").text(), hour_of(each.at("left").text()), names(each))),
     damaged: answer.at("damaged").items().map(each => {
       (wafer, lot) = (each.at("wafer").text(), each.at("lot").opt_text())
       gone = each.at("departure")
-      departure = gone.at("lot").opt_text().map(from => (copy from, hour_of(gone.at("left"))))
-      (wafer, lot, departure, hour_of(each.at("found")), each.at("implicated").bool())
+      departure =
+        gone.at("lot").opt_text().map(from => (copy from, hour_of(gone.at("left").text())))
+      (wafer, lot, departure, hour_of(each.at("found").text()), each.at("implicated").bool())
     }),
     days: answer.at("days")
       .items()
-      .map(each => (hour_of(each.at("day")), counts(each.at("wafers")))),
+      .map(each => (hour_of(each.at("day").text()), counts(each.at("wafers")))),
   }
 }
 

@@ -1,17 +1,14 @@
 import json
 import keys { KeyChecks }
-import time
 import server/db
 import server/scenarios
 import server/test_db
 import ./core/handling { Kind }
 import ./core/lineage { Moves }
-import ./scenes { admin, arrive, handle, hour, inspect, move, with_server }
+import ./scenes { admin, arrive, handle, hour, inspect, moment, move, with_server }
 
 with scenarios
 with Keys, KeyChecks = scenes.test_keys()
-
-fn moment(at: Int) -> Moment { time.parse(hour(at)) else panic("an hour is a valid time") }
 
 // ## Looking through whole journeys
 
@@ -222,9 +219,9 @@ test "a period loads just the wafers that were then in its lots, for every small
 test "times that are a microsecond apart stay apart" {
   with_server(() => {
     expect arrive(0, "A", "w") == "204"
-    split = `{"at":"2027-02-28T01:00:00.000004Z","from":"A","to":"B","wafers":["w"]}`
+    split = `{"at":"2026-06-01T01:00:00.000004Z","from":"A","to":"B","wafers":["w"]}`
     expect admin().post("/moves", split).status() == 204
-    times = List.filled_by(6, n => "2027-02-28T01:00:00.00000{n}Z")
+    times = List.filled_by(6, n => "2026-06-01T01:00:00.00000{n}Z")
     report = List.filled_by(6, n => scenes.handling_record(times[n], "A", "station", "S{n}"))
     expect scenes.post_batch("handlings", report).status() == 200
     expect scenes.journey_of("w") == "S0 S1 S2 S3"

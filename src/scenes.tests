@@ -30,14 +30,29 @@ pub fn add_account(name: Str, role: Str) -> TestClient {
   with_token(name, admin().post("/accounts/{id}/token", "").text_at("token"))
 }
 
-// An hour of the day before the scene, or of an earlier day if it's negative.
-pub fn hour(n: Int) -> Text {
-  midnight = time.parse("2027-02-28T00:00:00Z") else panic("that's a valid time")
-  "{midnight + 1h * n}"
+// ## Times
+// A test gives a time as a number of hours from the start of June 1, 2026, in UTC.
+
+pub fn moment(at: Int) -> Moment {
+  (time.parse("2026-06-01T00:00:00Z") else panic("that's a valid time")) + 1h * at
 }
 
-// The number that `hour` takes for an hour of June 1, 2026.
-pub fn june(at: Int) -> Int { at - 272 * 24 }
+// The time as the server writes it.
+pub fn hour(at: Int, minute: Int = 0) -> Text { "{moment(at) + 1m * minute}" }
+
+expect hour(8) == "2026-06-01T08:00:00.000Z"
+
+// The reverse of `hour`.
+pub fn hour_of(text: Str) -> Int {
+  at = ((time.parse(text) else panic("{text} isn't a time")) - moment(0)).seconds() / 3600
+  expect hour(at) == text
+  at
+}
+
+// An hour of any day in June, for a test that spans several.
+pub fn june(day: Int, at: Int) -> Int { 24 * (day - 1) + at }
+
+// ## Reports
 
 // Returns the status, and for a refusal its code and field too, as in "409 moved_later wafers[0]".
 pub fn outcome(reply: Reply) -> Text {
@@ -92,23 +107,26 @@ pub fn post_batch(name: Str, records: [Text]) -> Reply {
   admin().post("/{name}", "\{\"{name}\":[{records.join(",")}]\}")
 }
 
-pub fn handle(at: Int, lot: Str, kind: Str, name: Str) {
-  expect post_batch("handlings", [handling_record(hour(at), lot, kind, name)]).status() == 200
+pub fn handle(at: Int, lot: Str, kind: Str, name: Str, minute: Int = 0) {
+  expect post_batch("handlings", [handling_record(hour(at, minute), lot, kind, name)]).status()
+    == 200
 }
 
-pub fn inspect(at: Int, result: Str, wafers: Str) {
-  records = wafers.words().map(wafer => inspection_record(hour(at), wafer, result))
+pub fn inspect(at: Int, result: Str, wafers: Str, minute: Int = 0) {
+  records = wafers.words().map(wafer => inspection_record(hour(at, minute), wafer, result))
   expect post_batch("inspections", records).status() == 200
 }
 
-// On June 1, a1 and a2 arrive in lot A and b1 in lot B, and then station S handles A.
+// a1 and a2 arrive in lot A and b1 in lot B, and then station S handles A.
 pub fn with_two_lots(scene: fn()) {
   with_server(() => {
-    expect arrive(june(8), "A", "a1 a2") == "204" and arrive(june(8), "B", "b1") == "204"
-    handle(june(9), "A", "station", "S")
+    expect arrive(8, "A", "a1 a2") == "204" and arrive(8, "B", "b1") == "204"
+    handle(9, "A", "station", "S")
     scene()
   })
 }
+
+// ## Answers
 
 // The names of the carriers and stations that handled the wafer, in order.
 pub fn journey_of(wafer: Str) -> Text {

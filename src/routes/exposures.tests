@@ -1,43 +1,24 @@
 import keys { KeyChecks }
 import tasks
 import server/scenarios { Reply, anonymous }
-import /src/scenes { admin, outcome, with_server }
+import /src/scenes {
+  admin, arrive, depart, handle, hour, inspect, june, move, outcome, with_server,
+}
 
 with scenarios
 with Keys, KeyChecks = scenes.test_keys()
 
-fn june(day: Int, hour: Int) -> Text { "2026-06-{day.zero_pad(2)}T{hour.zero_pad(2)}:00:00.000Z" }
-
-fn arrived(at: Str, lot: Str, wafers: Str) {
-  expect admin().post("/arrivals", scenes.lot_report(at, lot, wafers)).status() == 204
-}
-
-fn departed(at: Str, lot: Str, wafers: Str) {
-  expect admin().post("/departures", scenes.lot_report(at, lot, wafers)).status() == 204
-}
-
-fn polished(at: Str, lot: Str) {
-  record = scenes.handling_record(at, lot, "station", "CMP-2")
-  expect scenes.post_batch("handlings", [record]).status() == 200
-}
-
-fn inspected(at: Str, result: Str, wafers: Str) {
-  report = wafers.words().map(wafer => scenes.inspection_record(at, wafer, result))
-  expect scenes.post_batch("inspections", report).status() == 200
-}
-
 // Station CMP-2 has lot A on two days. Then a1 moves to B, and a4 leaves.
 fn with_two_days(scene: fn()) {
   with_server(() => {
-    arrived(june(1, 8), "A", "a1 a2 a3 a4")
-    arrived(june(1, 8), "B", "b1 b2 b3")
-    for day in [1, 2] { polished(june(day, 9), "A") }
-    inspected(june(1, 10), "clean", "a1 a2")
-    inspected(june(2, 9), "clean", "a3")
-    inspected(june(2, 10), "scratched", "a2")
-    split = `{"at":"2026-06-02T11:00:00Z","from":"A","to":"B","wafers":["a1"]}`
-    expect admin().post("/moves", split).status() == 204
-    departed(june(2, 12), "A", "a4")
+    expect arrive(june(1, 8), "A", "a1 a2 a3 a4") == "204"
+    expect arrive(june(1, 8), "B", "b1 b2 b3") == "204"
+    for day in [1, 2] { handle(june(day, 9), "A", "station", "CMP-2") }
+    inspect(june(1, 10), "clean", "a1 a2")
+    inspect(june(2, 9), "clean", "a3")
+    inspect(june(2, 10), "scratched", "a2")
+    expect move(june(2, 11), "A", "B", "a1") == "204"
+    expect depart(june(2, 12), "A", "a4") == "204"
     scene()
   })
 }
@@ -71,11 +52,11 @@ test "a clean result doesn't clear a wafer that the station had again" {
 
 test "equipment that isn't ranked in a period is still answered for" {
   with_two_days(() => {
-    expect admin().get("/suspects?to={june(2, 9)}").int_at("suspect_count") == 0
-    reply = ask("to={june(2, 9)}")
+    expect admin().get("/suspects?to={hour(june(2, 9))}").int_at("suspect_count") == 0
+    reply = ask("to={hour(june(2, 9))}")
     expect reply.json_at("wafers") == `{"touched":4,"damaged":1,"cleared":2,"at_risk":1}`
     expect reply.json_at("hold") == "[]" and reply.json_at("recall") == ask().json_at("recall")
-    expect days_in(reply) == ["{june(1, 0)} 4/1/2/1/0"]
+    expect days_in(reply) == ["{hour(june(1, 0))} 4/1/2/1/0"]
     expect reply.json_at("damaged.0.implicated") == "false"
   })
 }
@@ -83,27 +64,28 @@ test "equipment that isn't ranked in a period is still answered for" {
 test "a wafer that has come back is held, and withdrawn reports don't count" {
   with_two_days(() => {
     before = ask().body
-    arrived(june(3, 8), "R", "a4")
+    expect arrive(june(3, 8), "R", "a4") == "204"
     expect ask().json_at("recall") == "[]"
     expect ask().json_at("hold")
       == `[{"lot":"B","size":4,"wafers":["a1"]},{"lot":"R","size":1,"wafers":["a4"]}]`
 
-    expect admin().delete("/moves?wafer=a4&at={june(3, 8)}&to=R").status() == 204
+    expect admin().delete("/moves?wafer=a4&at={hour(june(3, 8))}&to=R").status() == 204
     expect ask().body == before
 
-    expect admin().delete("/inspections?wafer=a3&at={june(2, 9)}&result=clean").status() == 204
+    expect admin().delete("/inspections?wafer=a3&at={hour(june(2, 9))}&result=clean").status()
+      == 204
     reply = ask()
     expect reply.json_at("wafers") == `{"touched":4,"damaged":1,"cleared":0,"at_risk":3}`
     expect reply.json_at("hold")
       == `[{"lot":"A","size":2,"wafers":["a3"]},{"lot":"B","size":4,"wafers":["a1"]}]`
-    expect days_in(reply) == ["{june(1, 0)} 4/1/1/2/0", "{june(2, 0)} 4/1/0/3/1"]
+    expect days_in(reply) == ["{hour(june(1, 0))} 4/1/1/2/0", "{hour(june(2, 0))} 4/1/0/3/1"]
   })
 }
 
 test "a wafer that left twice is recalled by its latest departure, even if it stayed no time" {
   with_two_days(() => {
-    arrived(june(3, 8), "R", "a4")
-    departed(june(3, 8), "R", "a4")
+    expect arrive(june(3, 8), "R", "a4") == "204"
+    expect depart(june(3, 8), "R", "a4") == "204"
     expect ask().json_at("recall")
       == `[{"lot":"R","left":"2026-06-03T08:00:00.000Z","wafers":["a4"]}]`
   })
@@ -118,14 +100,15 @@ fn names_in(list: Str) -> List<Text> {
 test "names and lots are in order of their bytes, and departures in order of time first" {
   with_server(() => {
     for lot in ["b", "É", "C"] {
-      arrived(june(1, 8), lot, ["w2", "é", "w10", "Z", "x", "y"].map(name => name + lot).join(" "))
-      polished(june(1, 9), lot)
-      departed(june(1, 11), lot, "y{lot} x{lot}")
+      wafers = ["w2", "é", "w10", "Z", "x", "y"].map(name => name + lot)
+      expect arrive(june(1, 8), lot, wafers.join(" ")) == "204"
+      handle(june(1, 9), lot, "station", "CMP-2")
+      expect depart(june(1, 11), lot, "y{lot} x{lot}") == "204"
     }
 
-    arrived(june(1, 8), "z", "first")
-    polished(june(1, 9), "z")
-    departed(june(1, 10), "z", "first")
+    expect arrive(june(1, 8), "z", "first") == "204"
+    handle(june(1, 9), "z", "station", "CMP-2")
+    expect depart(june(1, 10), "z", "first") == "204"
     expect names_in("hold") == ["ZC w10C w2C éC", "Zb w10b w2b éb", "ZÉ w10É w2É éÉ"]
     expect names_in("recall") == ["first", "xC yC", "xb yb", "xÉ yÉ"]
   })
@@ -134,9 +117,9 @@ test "names and lots are in order of their bytes, and departures in order of tim
 test "wafers that have left still count, and a damaged one keeps its first scratch" {
   with_two_days(() => {
     before = ask()
-    departed(june(3, 7), "B", "a1")
-    departed(june(3, 8), "A", "a2")
-    inspected(june(3, 9), "scratched", "a2")
+    expect depart(june(3, 7), "B", "a1") == "204"
+    expect depart(june(3, 8), "A", "a2") == "204"
+    inspect(june(3, 9), "scratched", "a2")
     reply = ask()
     expect reply.json_at("wafers") == before.json_at("wafers") and days_in(reply) == days_in(before)
     expect reply.json_at("hold") == "[]"
@@ -151,8 +134,8 @@ test "wafers that have left still count, and a damaged one keeps its first scrat
 
 test "a shipped wafer that's found scratched keeps its departure, until it comes back" {
   scenes.with_two_lots(() => {
-    departed(june(1, 12), "A", "a1")
-    inspected(june(1, 13), "scratched", "a1 a2")
+    expect depart(june(1, 12), "A", "a1") == "204"
+    inspect(june(1, 13), "scratched", "a1 a2")
     of_s = "/exposure?kind=station&name=S"
     reply = admin().get(of_s)
     expect reply.json_at("hold") == "[]" and reply.json_at("recall") == "[]"
@@ -161,11 +144,11 @@ test "a shipped wafer that's found scratched keeps its departure, until it comes
         + `"found":"2026-06-01T13:00:00.000Z","implicated":true},`
         + `{"wafer":"a2","lot":"A","found":"2026-06-01T13:00:00.000Z","implicated":true}]`
 
-    arrived(june(1, 14), "R", "a1")
+    expect arrive(june(1, 14), "R", "a1") == "204"
     expect admin().get(of_s).json_at("damaged.0")
       == `{"wafer":"a1","lot":"R","found":"2026-06-01T13:00:00.000Z","implicated":true}`
 
-    departed(june(1, 15), "R", "a1")
+    expect depart(june(1, 15), "R", "a1") == "204"
     expect admin().get(of_s).json_at("damaged.0.departure")
       == `{"lot":"R","left":"2026-06-01T15:00:00.000Z"}`
   })
@@ -173,30 +156,34 @@ test "a shipped wafer that's found scratched keeps its departure, until it comes
 
 test "handling at the moment of a move touches the wafer that joins, and not the one that leaves" {
   with_two_days(() => {
-    polished(june(2, 11), "B")
-    polished(june(2, 12), "A")
-    reply = ask("from={june(2, 11)}")
+    handle(june(2, 11), "B", "station", "CMP-2")
+    handle(june(2, 12), "A", "station", "CMP-2")
+    reply = ask("from={hour(june(2, 11))}")
     expect reply.json_at("wafers") == `{"touched":6,"damaged":1,"cleared":0,"at_risk":5}`
     expect reply.json_at("hold")
       == `[{"lot":"A","size":2,"wafers":["a3"]},{"lot":"B","size":4,"wafers":["a1","b1","b2","b3"]}]`
     expect reply.json_at("recall") == "[]"
-    expect days_in(reply) == ["{june(2, 0)} 6/1/0/5/0"]
+    expect days_in(reply) == ["{hour(june(2, 0))} 6/1/0/5/0"]
     expect reply.json_at("damaged.0.implicated") == "false"
   })
 }
 
 test "a day runs from midnight UTC to a microsecond before the next, within the period" {
   with_server(() => {
-    arrived("1970-01-01T00:00:00Z", "A", "w")
+    expect arrive(scenes.hour_of("1970-01-01T00:00:00.000Z"), "A", "w") == "204"
     for at in ["2026-06-01T23:59:59.999999Z", "2026-06-03T01:00:00+02:00", "1970-01-01T00:00:00Z"] {
-      polished(at, "A")
+      record = scenes.handling_record(at, "A", "station", "CMP-2")
+      expect scenes.post_batch("handlings", [record]).status() == 200
     }
 
-    polished(june(2, 0), "A")
-    inspected(june(2, 0), "clean", "w")
-    expect days_in(ask())
-      == ["1970-01-01T00:00:00.000Z 1/0/1/0/0", "{june(1, 0)} 1/0/1/0/0", "{june(2, 0)} 1/0/1/0/0"]
-    expect days_in(ask("from={june(2, 1)}")) == ["{june(2, 0)} 1/0/0/1/0"]
+    handle(june(2, 0), "A", "station", "CMP-2")
+    inspect(june(2, 0), "clean", "w")
+    expect days_in(ask()) == [
+      "1970-01-01T00:00:00.000Z 1/0/1/0/0",
+      "{hour(june(1, 0))} 1/0/1/0/0",
+      "{hour(june(2, 0))} 1/0/1/0/0",
+    ]
+    expect days_in(ask("from={hour(june(2, 1))}")) == ["{hour(june(2, 0))} 1/0/0/1/0"]
     expect ask("from=0000-01-01T00:00:00Z&to=9999-12-31T23:59:59Z").body == ask().body
   })
 }
@@ -217,7 +204,7 @@ test "unknown equipment and bad questions are refused" {
 
     expect ask("from=June").status() == 400
     for to in [june(2, 9), june(1, 9)] {
-      expect outcome(ask("from={june(2, 9)}&to={to}")) == "400 bad_time to"
+      expect outcome(ask("from={hour(june(2, 9))}&to={hour(to)}")) == "400 bad_time to"
     }
   })
 }
@@ -226,16 +213,16 @@ test "equipment that touched nothing gets zeros, for as long as it has any recor
   with_two_days(() => {
     nothing = `{"wafers":{"touched":0,"damaged":0,"cleared":0,"at_risk":0},`
       + `"hold":[],"recall":[],"damaged":[],"days":[]}`
-    expect ask("from={june(5, 0)}").body == nothing
+    expect ask("from={hour(june(5, 0))}").body == nothing
 
-    polished(june(1, 7), "A")  // The lot was still empty.
+    handle(june(1, 7), "A", "station", "CMP-2")  // The lot was still empty.
     withdrawal = "/handlings?lot=A&kind=station&name=CMP-2"
     for day in [1, 2] {
-      expect admin().delete("{withdrawal}&at={june(day, 9)}").status() == 204
+      expect admin().delete("{withdrawal}&at={hour(june(day, 9))}").status() == 204
     }
 
     expect ask().body == nothing
-    expect admin().delete("{withdrawal}&at={june(1, 7)}").status() == 204
+    expect admin().delete("{withdrawal}&at={hour(june(1, 7))}").status() == 204
     expect ask().status() == 404
   })
 }
@@ -255,7 +242,7 @@ test "a hold list and its lots' sizes see the same reports" {
     before = ask().body
     turn = each(0..6)
     answers = tasks.map_index(6, i => {
-      if i == turn { departed(june(3, 8), "B", "a1 b1 b2 b3") }
+      if i == turn { expect depart(june(3, 8), "B", "a1 b1 b2 b3") == "204" }
       ask().body
     })
 

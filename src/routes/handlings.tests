@@ -3,7 +3,7 @@ import tasks
 import server/scenarios { Reply }
 import server/test_db
 import /src/scenes {
-  admin, arrive, handle, handling_record, hour, journey_of, june, move, outcome, with_server,
+  admin, arrive, handle, handling_record, hour, journey_of, move, outcome, with_server,
   with_two_lots,
 }
 
@@ -20,7 +20,7 @@ test "a record that's sent again is only kept once" {
     expect post([carrier, carrier]).body == `{"added":1,"repeated":1}`
     expect post([station, carrier]).body == `{"added":1,"repeated":1}`
 
-    in_another_zone = handling_record("2027-02-28T04:00:00+02:00", "A", "carrier", "X")
+    in_another_zone = handling_record("2026-06-01T04:00:00+02:00", "A", "carrier", "X")
     expect post([in_another_zone]).body == `{"added":0,"repeated":1}`
   })
 }
@@ -70,18 +70,18 @@ test "a mistaken record can be withdrawn, and only that one goes" {
 test "a carrier only has a wafer that joins its lot once it's recorded again" {
   with_two_lots(() => {
     path = "/exposure?kind=carrier&name=C"
-    handle(june(9), "A", "carrier", "C")
-    expect move(june(10), "B", "A", "b1") == "204"
+    handle(9, "A", "carrier", "C")
+    expect move(10, "B", "A", "b1") == "204"
     expect admin().get(path).json_at("hold") == `[{"lot":"A","size":3,"wafers":["a1","a2"]}]`
 
-    handle(june(10), "A", "carrier", "C")
+    handle(10, "A", "carrier", "C")
     expect admin().get(path).json_at("hold") == `[{"lot":"A","size":3,"wafers":["a1","a2","b1"]}]`
   })
 }
 
 test "a batch of over 10000 records is refused whole" {
   with_two_lots(() => {
-    records = List.filled_by(10_001, n => handling_record(hour(june(9)), "B", "station", "T{n}"))
+    records = List.filled_by(10_001, n => handling_record(hour(9), "B", "station", "T{n}"))
     expect outcome(post(records)) == "400 - handlings"
     expect admin().get("/exposure?kind=station&name=T0").status() == 404
   })

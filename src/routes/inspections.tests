@@ -2,8 +2,7 @@ import keys { KeyChecks }
 import server/scenarios { Reply }
 import server/test_db
 import /src/scenes {
-  admin, arrive, handle, hour, inspect, inspection_record, june, outcome, with_server,
-  with_two_lots,
+  admin, arrive, handle, hour, inspect, inspection_record, outcome, with_server, with_two_lots,
 }
 
 with scenarios
@@ -53,7 +52,7 @@ test "a false alarm can be withdrawn, and only that report goes" {
 
 test "a scratch that's dated before its wafer arrived is damage, and implicates nothing" {
   with_two_lots(() => {
-    inspect(june(7), "scratched", "a1")
+    inspect(7, "scratched", "a1")
     reply = admin().get("/suspects")
     expect reply.json_at("wafers")
       == `{"touched":2,"damaged":1,"clean":0,"uninspected":1,"implicated":0}`
@@ -65,15 +64,15 @@ test "a scratch that's dated before its wafer arrived is damage, and implicates 
 
 test "a scratch outlasts the withdrawal of its wafer's arrival, and counts once that's back" {
   with_two_lots(() => {
-    inspect(june(10), "scratched", "a1")
-    expect admin().delete("/moves?wafer=a1&at={hour(june(8))}&to=A").status() == 204
+    inspect(10, "scratched", "a1")
+    expect admin().delete("/moves?wafer=a1&at={hour(8)}&to=A").status() == 204
     expect admin().get("/journey?wafer=a1").status() == 404
     without = admin().get("/suspects")
     expect without.json_at("wafers")
       == `{"touched":1,"damaged":0,"clean":0,"uninspected":1,"implicated":0}`
     expect without.json_at("suspects") == "[]"
 
-    expect arrive(june(8), "A", "a1") == "204"
+    expect arrive(8, "A", "a1") == "204"
     again = admin().get("/suspects")
     expect again.json_at("wafers")
       == `{"touched":2,"damaged":1,"clean":0,"uninspected":1,"implicated":1}`

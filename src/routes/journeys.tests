@@ -40,10 +40,10 @@ test "a journey shows stays, handling and inspections, and outlasts a kill" {
     start([])
     expect admin().get("/journey?wafer=A/01").body
       == `{"wafer":"A/01","stays":[`
-        + `{"lot":"A","since":"2027-02-28T01:00:00.000Z","until":"2027-02-28T03:00:00.000Z"},`
-        + `{"lot":"B","since":"2027-02-28T03:00:00.000Z"}],`
-        + `"handlings":[{"lot":"A","at":"2027-02-28T02:00:00.000Z","kind":"carrier","name":"C"}],`
-        + `"inspections":[{"at":"2027-02-28T04:00:00.000Z","result":"scratched"}]}`
+        + `{"lot":"A","since":"2026-06-01T01:00:00.000Z","until":"2026-06-01T03:00:00.000Z"},`
+        + `{"lot":"B","since":"2026-06-01T03:00:00.000Z"}],`
+        + `"handlings":[{"lot":"A","at":"2026-06-01T02:00:00.000Z","kind":"carrier","name":"C"}],`
+        + `"inspections":[{"at":"2026-06-01T04:00:00.000Z","result":"scratched"}]}`
     expect admin().get("/journey?wafer=A/02").status() == 404
   })
 }

@@ -7,8 +7,8 @@ import /src/database
 import /src/days
 import /src/main
 import /src/scenes {
-  admin, arrive, depart, handle, hour, journey_of, june, lot_report, move, outcome, take_lot,
-  with_server, with_two_lots,
+  admin, arrive, depart, handle, hour, journey_of, lot_report, move, outcome, take_lot, with_server,
+  with_two_lots,
 }
 
 with scenarios
@@ -38,7 +38,7 @@ test "an arrival needs distinct wafers, tidy names and a time that has come" {
 
 test "an arrival of over 1000 wafers is refused" {
   with_two_lots(() => {
-    expect arrive(june(8), "C", List.filled_by(1001, n => "w{n}").join(" ")) == "400 - wafers"
+    expect arrive(8, "C", List.filled_by(1001, n => "w{n}").join(" ")) == "400 - wafers"
   })
 }
 
@@ -115,7 +115,7 @@ test "the database itself refuses a move that's out of order" {
     with db.Pool = db.new_pool(), db.Db = test_db.of_scene() {
       expect db.execute("insert into move values ('w1', 1, now(), 'B')") fails _
       expect db.execute("insert into move values ('w1', 3, now(), 'B')") fails _
-      expect db.execute("insert into move values ('w1', 2, '2027-01-01', 'B')") fails _
+      expect db.execute("insert into move values ('w1', 2, '2026-01-01', 'B')") fails _
       expect db.execute("insert into move values ('w1', 2, now(), 'B')") == 1
     }
   })
@@ -185,14 +185,12 @@ test "among drawn reports, one is saved just when it follows the last and isn't 
 
 // ## Whole lots
 
-expect hour(june(8)) == "2026-06-01T08:00:00.000Z"
-
 // a3 is split off from A before station CMP-2 has that lot.
 fn with_split_lot(scene: fn()) {
   with_server(() => {
-    expect arrive(june(8), "A", "a1 a2 a3") == "204" and arrive(june(8), "B", "b1") == "204"
-    expect move(june(9), "A", "A.1", "a3") == "204"
-    handle(june(11), "A", "station", "CMP-2")
+    expect arrive(8, "A", "a1 a2 a3") == "204" and arrive(8, "B", "b1") == "204"
+    expect move(9, "A", "A.1", "a3") == "204"
+    handle(11, "A", "station", "CMP-2")
     scene()
   })
 }
@@ -229,34 +227,34 @@ test "a whole lot is merged and shipped, and then one wafer's departure is withd
 
 test "a wafer that joined later isn't taken with the whole lot" {
   with_split_lot(() => {
-    expect move(june(13), "B", "A", "b1") == "204"
-    expect take_lot(june(12), "A") == "200 a1 a2"
+    expect move(13, "B", "A", "b1") == "204"
+    expect take_lot(12, "A") == "200 a1 a2"
     expect lot_of("b1") == "A" and lot_of("a3") == "A.1" and lot_of("a1") is none
   })
 }
 
 test "a whole lot isn't taken if one of its wafers has moved since" {
   with_split_lot(() => {
-    expect move(june(13), "A", "B", "a2") == "204"
-    if each(false, true) { expect move(june(14), "B", "A", "a2") == "204" }
+    expect move(13, "A", "B", "a2") == "204"
+    if each(false, true) { expect move(14, "B", "A", "a2") == "204" }
     saved = saved_moves()
-    expect take_lot(june(12), "A") == "409 moved_later -"
+    expect take_lot(12, "A") == "409 moved_later -"
     expect lot_of("a1") == "A" and saved_moves() == saved
   })
 }
 
 test "a whole lot has a wafer that joined at that very moment, and not one that left" {
   with_split_lot(() => {
-    expect move(june(10), "B", "A", "b1") == "204" and depart(june(10), "A", "a2") == "204"
-    expect take_lot(june(10), "A", "C") == "200 a1 b1"
+    expect move(10, "B", "A", "b1") == "204" and depart(10, "A", "a2") == "204"
+    expect take_lot(10, "A", "C") == "200 a1 b1"
     expect exposure().int_at("wafers.touched") == 0 and lot_of("b1") == "C"
   })
 }
 
 test "a lot that was empty at the time, or is unknown, can't be taken whole" {
   with_split_lot(() => {
-    expect take_lot(june(7), "A") == "409 empty_lot -"
-    expect take_lot(june(12), "Z") == "409 empty_lot -"
+    expect take_lot(7, "A") == "409 empty_lot -"
+    expect take_lot(12, "Z") == "409 empty_lot -"
     expect saved_moves() == 5
   })
 }
@@ -265,13 +263,13 @@ test "a whole lot may have had 1000 wafers at the time, and no more" {
   set_time_limit(120s)
   with_split_lot(() => {
     first = List.filled_by(1000, n => "w{n.zero_pad(3)}").join(" ")
-    expect arrive(june(8), "BIG", first) == "204" and arrive(june(10), "BIG", "extra") == "204"
-    expect take_lot(june(11), "BIG") == "409 lot_too_large -" and saved_moves() == 1006
+    expect arrive(8, "BIG", first) == "204" and arrive(10, "BIG", "extra") == "204"
+    expect take_lot(11, "BIG") == "409 lot_too_large -" and saved_moves() == 1006
 
     // That comes before moved_later.
-    expect depart(june(12), "BIG", "extra") == "204"
-    expect take_lot(june(11), "BIG") == "409 lot_too_large -"
-    expect take_lot(june(9), "BIG") == "200 {first}" and saved_moves() == 2007
+    expect depart(12, "BIG", "extra") == "204"
+    expect take_lot(11, "BIG") == "409 lot_too_large -"
+    expect take_lot(9, "BIG") == "200 {first}" and saved_moves() == 2007
   })
 }
 
@@ -306,10 +304,11 @@ test "a whole-lot report's role, time and lots are checked like any other's" {
   with_split_lot(() => {
     engineer = scenes.add_account("eve", "engineer")
     to: Text? = each(none, "B")
-    expect scenes.post_whole_lot(engineer, june(12), "A", to).status() == 403
-    expect take_lot(june(12), "A", "A") == "400 same_lot to"
-    expect take_lot(june(12), "A", "B\u{a0}") == "400 - to"
-    for lot in ["A", "Z"] { expect take_lot(48, lot, to) == "400 bad_time at" }
+    expect scenes.post_whole_lot(engineer, 12, "A", to).status() == 403
+    expect take_lot(12, "A", "A") == "400 same_lot to"
+    expect take_lot(12, "A", "B\u{a0}") == "400 - to"
+    tomorrow = scenes.hour_of("2027-03-02T00:00:00.000Z")
+    for lot in ["A", "Z"] { expect take_lot(tomorrow, lot, to) == "400 bad_time at" }
     expect saved_moves() == 5
   })
 }
@@ -326,35 +325,35 @@ test "a whole lot's wafers are named in order of their bytes" {
 test "the first move of a swap, sent again, doesn't take the other lot's wafers" {
   with_two_lots(() => {
     client = admin().with_header("idempotency-key", "k")
-    expect scenes.post_whole_lot(client, june(10), "A", "T").status() == 200
-    expect take_lot(june(10), "B", "A") == "200 b1" and take_lot(june(10), "T", "B") == "200 a1 a2"
-    expect take_lot(june(10), "A", "T") == "409 already_made -" and lot_of("b1") == "A"
+    expect scenes.post_whole_lot(client, 10, "A", "T").status() == 200
+    expect take_lot(10, "B", "A") == "200 b1" and take_lot(10, "T", "B") == "200 a1 a2"
+    expect take_lot(10, "A", "T") == "409 already_made -" and lot_of("b1") == "A"
 
-    retry = scenes.post_whole_lot(client, june(10), "A", "T")
+    retry = scenes.post_whole_lot(client, 10, "A", "T")
     expect retry.status() == 200 and retry.body == `{"wafers":["a1","a2"]}` and lot_of("b1") == "A"
   })
 }
 
 test "a shipment that's sent again takes nothing, until all of its departures are withdrawn" {
   with_two_lots(() => {
-    expect take_lot(june(12), "A") == "200 a1 a2"
-    expect take_lot(june(12), "A") == "409 already_made -"
+    expect take_lot(12, "A") == "200 a1 a2"
+    expect take_lot(12, "A") == "409 already_made -"
 
-    expect admin().delete("/moves?wafer=a2&at={hour(june(12))}").status() == 204
-    expect move(june(10), "B", "A", "b1") == "204"
-    expect take_lot(june(12), "A") == "409 already_made -"
+    expect admin().delete("/moves?wafer=a2&at={hour(12)}").status() == 204
+    expect move(10, "B", "A", "b1") == "204"
+    expect take_lot(12, "A") == "409 already_made -"
     expect admin().get("/exposure?kind=station&name=S").json_at("hold")
       == `[{"lot":"A","size":2,"wafers":["a2"]}]`
 
-    expect admin().delete("/moves?wafer=a1&at={hour(june(12))}").status() == 204
-    expect take_lot(june(12), "A") == "200 a1 a2 b1"
+    expect admin().delete("/moves?wafer=a1&at={hour(12)}").status() == 204
+    expect take_lot(12, "A") == "200 a1 a2 b1"
   })
 }
 
 test "a listed departure neither blocks a whole-lot one at that time, nor is blocked by it" {
   with_two_lots(() => {
-    expect depart(june(12), "A", "a2") == "204" and take_lot(june(12), "A") == "200 a1"
-    expect move(june(10), "B", "A", "b1") == "204" and depart(june(12), "A", "b1") == "204"
+    expect depart(12, "A", "a2") == "204" and take_lot(12, "A") == "200 a1"
+    expect move(10, "B", "A", "b1") == "204" and depart(12, "A", "b1") == "204"
   })
 }
 
@@ -439,8 +438,8 @@ test "a whole-lot report with another time, or another lot at either end, isn't 
 
 test "moves from before whole-lot reports were marked don't make one a repeat" {
   unmarked: Sql = """
-    insert into move values ('w1', 1, '2027-02-28T01:00Z', 'A'), ('w2', 1, '2027-02-28T01:00Z', 'A');
-    insert into move values ('w1', 2, '2027-02-28T02:00Z', null)
+    insert into move values ('w1', 1, '2026-06-01T01:00Z', 'A'), ('w2', 1, '2026-06-01T01:00Z', 'A');
+    insert into move values ('w1', 2, '2026-06-01T02:00Z', null)
     """
   test_db.run(main.main, database.Migrations.steps[..8], inserts: [unmarked], () => {
     expect take_lot(2, "A") == "200 w2" and take_lot(2, "A") == "409 already_made -"
@@ -464,9 +463,9 @@ test "a retry with its key gets the same wafers, and one that was missed has to 
 test "a key that shipped one lot doesn't ship another" {
   with_two_lots(() => {
     client = admin().with_header("idempotency-key", "k")
-    first = scenes.post_whole_lot(client, june(12), "A", none)
+    first = scenes.post_whole_lot(client, 12, "A", none)
     expect first.status() == 200 and first.body == `{"wafers":["a1","a2"]}`
-    expect outcome(scenes.post_whole_lot(client, june(12), "B", none)) == "409 key_reused -"
+    expect outcome(scenes.post_whole_lot(client, 12, "B", none)) == "409 key_reused -"
     expect lot_of("b1") == "B"
   })
 }

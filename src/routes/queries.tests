@@ -2,7 +2,7 @@ import keys { KeyChecks }
 import url { Param }
 import server/scenarios { Reply, anonymous }
 import server/test_db
-import /src/scenes { admin, depart, handle, hour, inspect, june, outcome, with_two_lots }
+import /src/scenes { admin, depart, handle, hour, inspect, outcome, with_two_lots }
 
 with scenarios
 with Keys, KeyChecks = scenes.test_keys()
@@ -13,17 +13,17 @@ test "a misspelled field refuses a question, and doesn't withdraw a departure" {
     expect outcome(admin().get("/exposure?kind=station&name=S&limit=5")) == "400 - limit"
     expect outcome(admin().get("/journey?wafer=a1&lot=A")) == "400 - lot"
 
-    expect depart(june(12), "A", "a1") == "204"
-    expect outcome(admin().delete("/moves?wafer=a1&at={hour(june(12))}&too=B")) == "400 - too"
+    expect depart(12, "A", "a1") == "204"
+    expect outcome(admin().delete("/moves?wafer=a1&at={hour(12)}&too=B")) == "400 - too"
     expect admin().get("/exposure?kind=station&name=S").json_at("recall.0.wafers") == `["a1"]`
   })
 }
 
 // A query with every field that the route takes, which it would carry out. A new route needs one.
 fn full_query(route: Str) -> Text {
-  (nine, noon) = (hour(june(9)), hour(june(12)))
+  (nine, noon) = (hour(9), hour(12))
   match route {
-    "DELETE /moves" => "wafer=b1&at={hour(june(8))}&to=B"
+    "DELETE /moves" => "wafer=b1&at={hour(8)}&to=B"
     "DELETE /handlings" => "lot=A&at={nine}&kind=station&name=S"
     "DELETE /inspections" => "wafer=a1&at={noon}&result=scratched"
     "GET /journey" => "wafer=a1"
@@ -55,10 +55,10 @@ fn saved_records() -> List<Int> {
 test "no question or withdrawal is carried out with part of its query ignored" {
   set_time_limit(120s)
   with_two_lots(() => {
-    inspect(june(12), "scratched", "a1")
+    inspect(12, "scratched", "a1")
 
     // So S is still known once its other record is withdrawn.
-    handle(june(10), "A", "station", "S")
+    handle(10, "A", "station", "S")
     routes = questions_and_withdrawals()
     expect routes.size >= 6
     any_route_takes =

@@ -82,7 +82,7 @@ test "for a day, a batch that's retried with its key doesn't bring back a withdr
 
 test "an invisible character at the end of a name doesn't make one station look like two" {
   scenes.with_two_lots(() => {
-    at = scenes.june(10)
+    at = 10
     hidden = scenes.handling_record(hour(at), "B", "station", "S\u{2060}")
     expect outcome(scenes.post_batch("handlings", [hidden])) == "400 - handlings[0].name"
     expect arrive(at, "A", "\u{ad}w") == "400 - wafers[0]"
@@ -134,7 +134,7 @@ test "records that were saved with such a name can still be read, moved on and w
     (name, in_query) =
       each(("X\u{a0}", "X%C2%A0"), ("X\u{2060}", "X%E2%81%A0"), ("\u{ad}X", "%C2%ADX"))
     with db.Pool = db.new_pool(), db.Db = test_db.of_scene() {
-      expect db.execute("insert into move values ({name}, 1, '2027-02-28T01:00Z', {name})") == 1
+      expect db.execute("insert into move values ({name}, 1, '2026-06-01T01:00Z', {name})") == 1
       expect db.execute("insert into handling select lot, at, 'carrier', lot from move") == 1
     }
 

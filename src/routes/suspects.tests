@@ -133,14 +133,14 @@ fn names(prefix: Str, from: Int, to: Int) -> Text {
 
 test "a routine early inspection doesn't put the station that every wafer passes first" {
   with_server(() => {
-    expect arrive(scenes.june(8), "A", names("a", 0, 25)) == "204"
-    expect arrive(scenes.june(8), "B", names("b", 0, 75)) == "204"
-    for lot in ["A", "B"] { handled("09:00", lot, "station", "SCRIBE") }
-    inspect(scenes.june(10), "clean", "{names("a", 0, 25)} {names("b", 0, 75)}")
-    handled("11:00", "A", "carrier", "BAD")
-    for lot in ["A", "B"] { handled("12:00", lot, "station", "PACK") }
-    inspect(scenes.june(13), "scratched", "{names("a", 0, 4)} b0")
-    inspect(scenes.june(13), "clean", names("b", 1, 11))
+    expect arrive(8, "A", names("a", 0, 25)) == "204"
+    expect arrive(8, "B", names("b", 0, 75)) == "204"
+    for lot in ["A", "B"] { handle(9, lot, "station", "SCRIBE") }
+    inspect(10, "clean", "{names("a", 0, 25)} {names("b", 0, 75)}")
+    handle(11, "A", "carrier", "BAD")
+    for lot in ["A", "B"] { handle(12, lot, "station", "PACK") }
+    inspect(13, "scratched", "{names("a", 0, 4)} b0")
+    inspect(13, "clean", names("b", 1, 11))
     expect scored("") == ["BAD 0.8 25/4/0/21", "PACK 0 100/5/10/85"]
     expect scored("limit=1") == ["BAD 0.8 25/4/0/21"]
     for query in ["", "limit=1"] {
@@ -149,9 +149,9 @@ test "a routine early inspection doesn't put the station that every wafer passes
     }
 
     // No suspect touches these, so their early results count.
-    expect arrive(scenes.june(8), "C", names("c", 0, 10)) == "204"
-    handled("09:00", "C", "station", "SCRIBE")
-    inspect(scenes.june(10), "clean", names("c", 0, 10))
+    expect arrive(8, "C", names("c", 0, 10)) == "204"
+    handle(9, "C", "station", "SCRIBE")
+    inspect(10, "clean", names("c", 0, 10))
     expect admin().get("/suspects").json_at("wafers")
       == `{"touched":110,"damaged":5,"clean":20,"uninspected":85,"implicated":5}`
     expect scored("") == ["BAD 0.8 25/4/0/21", "PACK 0.5 100/5/10/85"]
@@ -160,20 +160,8 @@ test "a routine early inspection doesn't put the station that every wafer passes
 
 // ## One morning's suspects, when wafers also meet them at other times
 
-fn june(time: Str) -> Text { "2026-06-01T{time}:00Z" }
-
-fn handled(time: Str, lot: Str, kind: Str, name: Str) {
-  record = scenes.handling_record(june(time), lot, kind, name)
-  expect scenes.post_batch("handlings", [record]).status() == 200
-}
-
-fn found(time: Str, wafer: Str, result: Str) {
-  record = scenes.inspection_record(june(time), wafer, result)
-  expect scenes.post_batch("inspections", [record]).status() == 200
-}
-
-fn withdraw_polishing(time: Str, lot: Str) {
-  path = "/handlings?lot={lot}&at={june(time)}&kind=station&name=CMP-2"
+fn withdraw_polishing(at: Int, lot: Str) {
+  path = "/handlings?lot={lot}&at={hour(at)}&kind=station&name=CMP-2"
   expect admin().delete(path).status() == 204
 }
 
@@ -192,52 +180,48 @@ fn to_inspect_in(query: Str) -> List<Text> {
 
 test "a period's suggestions leave out a wafer that met the other suspect at any time" {
   with_server(() => {
-    morning = "from={june("08:00")}&to={june("12:00")}"
-    for index, lot in ["A", "B", "C", "D", "E"] {
-      arrival = scenes.lot_report(june("06:00"), lot, "p{index + 1}")
-      expect admin().post("/arrivals", arrival).status() == 204
-    }
+    morning = "from={hour(8)}&to={hour(12)}"
+    for index, lot in ["A", "B", "C", "D", "E"] { expect arrive(6, lot, "p{index + 1}") == "204" }
 
     // p2 meets the other suspect after the period.
-    for lot in ["A", "B", "C"] { handled("09:00", lot, "carrier", "FOUP-7") }
-    handled("09:10", "A", "station", "CMP-2")
-    handled("13:00", "B", "station", "CMP-2")
-    found("10:00", "p1", "scratched")
+    for lot in ["A", "B", "C"] { handle(9, lot, "carrier", "FOUP-7") }
+    handle(9, "A", "station", "CMP-2", minute: 10)
+    handle(13, "B", "station", "CMP-2")
+    inspect(10, "scratched", "p1")
     expect scored(morning) == ["FOUP-7 1 3/1/0/2", "CMP-2 1 1/1/0/0"]
     expect to_inspect_in(morning) == ["p3 in C tests FOUP-7"]
     expect to_inspect_in("{morning}&limit=1") == ["p3 in C tests FOUP-7"]
 
     // p4 meets it before the period, and is found clean in between.
-    handled("07:00", "D", "carrier", "FOUP-7")
-    found("07:30", "p4", "clean")
-    handled("09:30", "D", "station", "CMP-2")
+    handle(7, "D", "carrier", "FOUP-7")
+    inspect(7, "clean", "p4", minute: 30)
+    handle(9, "D", "station", "CMP-2", minute: 30)
     expect scored(morning) == ["FOUP-7 1 3/1/0/2", "CMP-2 1 2/1/0/1"]
     expect to_inspect_in(morning) == ["p3 in C tests FOUP-7"]
 
     // p3 meets it just as the period ends.
-    handled("12:00", "C", "station", "CMP-2")
+    handle(12, "C", "station", "CMP-2")
     expect scored(morning) == ["FOUP-7 1 3/1/0/2", "CMP-2 1 2/1/0/1"]
     expect to_inspect_in(morning).is_empty()
-    withdraw_polishing("12:00", "C")
+    withdraw_polishing(12, "C")
     expect to_inspect_in(morning) == ["p3 in C tests FOUP-7"]
 
     // It handles the lot that p3 has left, and then the one that p3 has joined.
-    split = `{"at":"2026-06-01T14:00:00Z","from":"C","to":"F","wafers":["p3"]}`
-    expect admin().post("/moves", split).status() == 204
-    for time in ["14:00", "15:00"] { handled(time, "C", "station", "CMP-2") }
+    expect move(14, "C", "F", "p3") == "204"
+    for at in [14, 15] { handle(at, "C", "station", "CMP-2") }
     expect to_inspect_in(morning) == ["p3 in F tests FOUP-7"]
-    handled("16:00", "F", "station", "CMP-2")
+    handle(16, "F", "station", "CMP-2")
     expect to_inspect_in(morning).is_empty()
-    withdraw_polishing("16:00", "F")
+    withdraw_polishing(16, "F")
 
     // Neither its namesake nor the suspect that p3 tests rules p3 out.
-    handled("16:00", "F", "carrier", "CMP-2")
-    handled("17:00", "F", "carrier", "FOUP-7")
+    handle(16, "F", "carrier", "CMP-2")
+    handle(17, "F", "carrier", "FOUP-7")
     expect to_inspect_in(morning) == ["p3 in F tests FOUP-7"]
 
     // The wafers that remain take turns.
-    handled("11:00", "E", "station", "CMP-2")
-    for query in [morning, "from={june("08:00")}"] {
+    handle(11, "E", "station", "CMP-2")
+    for query in [morning, "from={hour(8)}"] {
       expect to_inspect_in(query) == ["p3 in F tests FOUP-7", "p5 in E tests CMP-2"]
     }
 

@@ -3,7 +3,7 @@ import random
 import server/scenarios { anonymous }
 import ./days
 import ./model { Event, Hours, ModelExposure }
-import ./scenes { add_account, admin, hour, hour_of, lot_report, with_server }
+import ./scenes { add_account, admin, counts_in, hour, hour_of, lot_report, with_server }
 
 with scenarios
 with Keys, KeyChecks = scenes.test_keys()
@@ -73,21 +73,17 @@ fn journey(wafer: Str) -> List<Text> {
   reply.at("handlings").items().map(step => equipment(step))
 }
 
-fn counts(wafers: json.Node) -> List<Int> {
-  ["touched", "damaged", "clean", "uninspected", "implicated"].map(name => wafers.at(name).int())
-}
-
 fn check_answer(day: [Event], period: Hours, limit: Int) {
   answer = ask(period, limit)
   wafers = model.play(day, period)
   ranked = model.suspects(wafers)
-  expect counts(answer.at("wafers")) == model.totals(wafers)
+  expect counts_in(answer.root()) == model.totals(wafers)
   expect answer.at("suspect_count").int() == ranked.size
   expect answer.at("suspects").items().map(each => equipment(each))
     == ranked.first_items(limit).map(each => each.name)
   for index, wanted in ranked.first_items(limit) {
     shown = answer.at("suspects").item(index)
-    expect counts(shown.at("wafers")) == wanted.counts
+    expect counts_in(shown) == wanted.counts
     expect (shown.at("score").float() - wanted.score).abs() < 1e-12
   }
 
@@ -158,9 +154,7 @@ fn read_exposure(answer: json.Doc) -> ModelExposure {
         gone.at("lot").opt_text().map(from => (copy from, hour_of(gone.at("left").text())))
       (wafer, lot, departure, hour_of(each.at("found").text()), each.at("implicated").bool())
     }),
-    days: answer.at("days")
-      .items()
-      .map(each => (hour_of(each.at("day").text()), counts(each.at("wafers")))),
+    days: answer.at("days").items().map(each => (hour_of(each.at("day").text()), counts_in(each))),
   }
 }
 
@@ -185,8 +179,9 @@ fn check_exposures(events: [Event], period: Hours) {
     implicated = answer.damaged.count(each => each.4)
     match suspects.at("suspects").items().first_where(each => equipment(each) == "{kind} {name}") {
       some(suspect) => {
-        ranked = counts(suspect.at("wafers"))
-        expect ranked[..2] == answer.totals[..2] and ranked[4] == implicated
+        ranked = counts_in(suspect)
+        expect [ranked.touched, ranked.damaged] == answer.totals[..2]
+          and ranked.implicated == implicated
       }
       none => expect implicated == 0
     }

@@ -71,10 +71,18 @@ fn ModelWafer.is_uninspected_for(self, equipment: Str) -> Bool {
   not @is_scratched and @touched_by.has(equipment) and not @cleared.has(equipment)
 }
 
-pub data ModelSuspect { name: Text, points: Int, score: F64, counts: List<Int> }
+pub data ModelCounts { touched: Int, damaged: Int, clean: Int, uninspected: Int, implicated: Int }
 
-// Here and below, the counts are of touched, damaged, clean, uninspected and implicated wafers.
-pub fn totals(wafers: [ModelWafer]) -> List<Int> {
+// For a test that spells out the counts that it expects, as in "4/1/2/1/0".
+pub ModelCounts is Shown {
+  fn text(self) -> Text {
+    "{@touched}/{@damaged}/{@clean}/{@uninspected}/{@implicated}"
+  }
+}
+
+pub data ModelSuspect { name: Text, points: Int, score: F64, counts: ModelCounts }
+
+pub fn totals(wafers: [ModelWafer]) -> ModelCounts {
   touched = wafers.filter(wafer => wafer.touched_by.size > 0)
   unharmed = touched.filter(wafer => not wafer.is_scratched)
   blamed = Set.of(wafers.flat_map(wafer => wafer.blamed.keys()))
@@ -86,44 +94,43 @@ pub fn totals(wafers: [ModelWafer]) -> List<Int> {
     }
   })
 
-  [
-    touched.size,
-    touched.count(wafer => wafer.is_scratched),
+  ModelCounts {
+    touched: touched.size,
+    damaged: touched.count(wafer => wafer.is_scratched),
     clean,
-    unharmed.size - clean,
-    touched.count(wafer => wafer.blamed.size > 0),
-  ]
+    uninspected: unharmed.size - clean,
+    implicated: touched.count(wafer => wafer.blamed.size > 0),
+  }
 }
 
-fn counts_for(wafers: [ModelWafer], equipment: Str) -> List<Int> {
+fn counts_for(wafers: [ModelWafer], equipment: Str) -> ModelCounts {
   touched = wafers.filter(wafer => wafer.touched_by.has(equipment))
-  [
-    touched.size,
-    touched.count(wafer => wafer.is_scratched),
-    touched.count(wafer => wafer.is_clean_for(equipment)),
-    touched.count(wafer => wafer.is_uninspected_for(equipment)),
-    touched.count(wafer => wafer.blamed.has(equipment)),
-  ]
+  ModelCounts {
+    touched: touched.size,
+    damaged: touched.count(wafer => wafer.is_scratched),
+    clean: touched.count(wafer => wafer.is_clean_for(equipment)),
+    uninspected: touched.count(wafer => wafer.is_uninspected_for(equipment)),
+    implicated: touched.count(wafer => wafer.blamed.has(equipment)),
+  }
 }
 
 pub fn suspects(wafers: [ModelWafer]) -> List<ModelSuspect> {
-  all_blaming = wafers.count(wafer => wafer.blamed.size > 0)
-  all_clean = max(totals(wafers)[2], 1)
+  all_implicated = wafers.count(wafer => wafer.blamed.size > 0)
+  all_clean = max(totals(wafers).clean, 1)
 
   var found = List<ModelSuspect>()
   for name in Set.of(wafers.flat_map(wafer => wafer.journey)) {
     counts = counts_for(wafers, name)
-    (clean, blaming) = (counts[2], counts[4])
-    if blaming == 0 { continue }
+    if counts.implicated == 0 { continue }
     found.push(ModelSuspect {
       name,
-      points: blaming * all_clean - clean * all_blaming,
-      score: F64(blaming) / F64(all_blaming) - F64(clean) / F64(all_clean),
+      points: counts.implicated * all_clean - counts.clean * all_implicated,
+      score: F64(counts.implicated) / F64(all_implicated) - F64(counts.clean) / F64(all_clean),
       counts,
     })
   }
 
-  found.sorted_by(each => (-each.points, -each.counts[4], each.name[..]))
+  found.sorted_by(each => (-each.points, -each.counts.implicated, each.name[..]))
 }
 
 // Each is written as "wafer in lot tests equipment".
@@ -194,7 +201,7 @@ pub data ModelExposure {
   hold: List<(Text, Int, List<Text>)>,
   recall: List<(Text, Int, List<Text>)>,
   damaged: List<(Text, Text?, (Text, Int)?, Int, Bool)>,
-  days: List<(Int, List<Int>)>,
+  days: List<(Int, ModelCounts)>,
 }
 
 pub fn exposure(events: [Event], period: Hours, equipment: Str) -> ModelExposure {
@@ -228,13 +235,13 @@ pub fn exposure(events: [Event], period: Hours, equipment: Str) -> ModelExposure
 }
 
 // It plays everything again for each day, with that day's part of the period as the period.
-fn daily_counts(events: [Event], period: Hours, equipment: Str) -> List<(Int, List<Int>)> {
-  var days = List<(Int, List<Int>)>()
+fn daily_counts(events: [Event], period: Hours, equipment: Str) -> List<(Int, ModelCounts)> {
+  var days = List<(Int, ModelCounts)>()
   for midnight in -72..24 by 24 {
     from = max(midnight, period.from else midnight)
     to = min(midnight + 24, period.to else midnight + 24)
     counts = counts_for(play(events, Hours { from, to }), equipment)
-    if counts[0] > 0 { days.push((midnight, counts)) }
+    if counts.touched > 0 { days.push((midnight, counts)) }
   }
 
   days

@@ -8,6 +8,7 @@ import server/scenarios { Reply, TestClient, as_user }
 import server/test_db
 import ./database
 import ./main
+import ./model { ModelCounts }
 
 const admin_token: Str = "the admin's token for tests"
 
@@ -132,6 +133,18 @@ pub fn with_two_lots(scene: fn()) {
 pub fn journey_of(wafer: Str) -> Text {
   journey = json.parse(admin().get("/journey?wafer={wafer}").body)
   journey.at("handlings").items().map(step => step.at("name").text()).join(" ")
+}
+
+// The counts in a suspect, a day, or a whole answer from /suspects.
+pub fn counts_in(entry: json.Node) -> ModelCounts {
+  wafers = entry.at("wafers")
+  ModelCounts {
+    touched: wafers.at("touched").int(),
+    damaged: wafers.at("damaged").int(),
+    clean: wafers.at("clean").int(),
+    uninspected: wafers.at("uninspected").int(),
+    implicated: wafers.at("implicated").int(),
+  }
 }
 
 // The suggestions in an answer from /suspects, each as "wafer in lot tests suspect".

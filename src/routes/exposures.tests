@@ -29,10 +29,10 @@ fn ask(period: Str = "") -> Reply { admin().get("{path}&{period}") }
 
 // Each is shown with its touched, damaged, clean, uninspected and implicated counts.
 fn days_in(reply: Reply) -> List<Text> {
-  json.parse(reply.body).at("days").items().map(day => {
-    names = ["touched", "damaged", "clean", "uninspected", "implicated"]
-    "{day.at("day").text()} {names.map(name => "{day.at("wafers").at(name).int()}").join("/")}"
-  })
+  json.parse(reply.body)
+    .at("days")
+    .items()
+    .map(day => { "{day.at("day").text()} {scenes.counts_in(day)}" })
 }
 
 test "a clean result doesn't clear a wafer that the station had again" {

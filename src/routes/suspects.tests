@@ -25,25 +25,20 @@ fn scratch_in_a_mixed_lot() {
   inspect(6, "clean", "a2 b2")
 }
 
-// Each suspect is shown with its damaged, clean and uninspected counts.
-fn suspects(query: Str) -> Text {
+// Each is shown with its score, and its touched, damaged, clean, uninspected and implicated counts.
+fn suspects(query: Str) -> List<Text> {
   reply = admin().get("/suspects?{query}")
   expect reply.status() == 200
-  json.parse(reply.body)
-    .at("suspects")
-    .items()
-    .map(suspect => {
-      counts =
-        ["damaged", "clean", "uninspected"].map(name => "{suspect.at("wafers").at(name).int()}")
-      "{suspect.at("name").text()}:{counts.join("/")}"
-    })
-    .join(" ")
+  json.parse(reply.body).at("suspects").items().map(suspect => {
+    "{suspect.at("name").text()} {suspect.at("score").float()} {scenes.counts_in(suspect)}"
+  })
 }
 
 test "the carrier of a lot that has since been broken up ranks first" {
   with_server(() => {
     scratch_in_a_mixed_lot()
-    expect suspects("") == "BAD:2/0/1 WASH:2/2/2 ETCH:1/1/1 POLISH:1/1/1"
+    expect suspects("")
+      == ["BAD 1 3/2/0/1/2", "WASH 0 6/2/2/2/2", "ETCH 0 3/1/1/1/1", "POLISH 0 3/1/1/1/1"]
 
     reply = admin().get("/suspects?limit=1")
     expect reply.json_at("wafers")
@@ -58,9 +53,9 @@ test "the carrier of a lot that has since been broken up ranks first" {
 test "a period has the handling at its start and not at its end, and any inspection counts" {
   with_server(() => {
     scratch_in_a_mixed_lot()
-    expect suspects("from={hour(3)}&to={hour(5)}") == "BAD:2/0/1"
-    expect suspects("from={hour(4)}") == "WASH:2/2/2"
-    expect suspects("to={hour(1)}") == ""
+    expect suspects("from={hour(3)}&to={hour(5)}") == ["BAD 1 3/2/0/1/2"]
+    expect suspects("from={hour(4)}") == ["WASH 0 6/2/2/2/2"]
+    expect suspects("to={hour(1)}").is_empty()
     expect suspects("from=0000-01-01T00:00:00Z&to=9999-12-31T23:59:59Z") == suspects("")
     expect outcome(admin().get("/suspects?from={hour(3)}&to={hour(3)}")) == "400 bad_time to"
   })
@@ -141,8 +136,8 @@ test "a routine early inspection doesn't put the station that every wafer passes
     for lot in ["A", "B"] { handle(12, lot, "station", "PACK") }
     inspect(13, "scratched", "{names("a", 0, 4)} b0")
     inspect(13, "clean", names("b", 1, 11))
-    expect scored("") == ["BAD 0.8 25/4/0/21", "PACK 0 100/5/10/85"]
-    expect scored("limit=1") == ["BAD 0.8 25/4/0/21"]
+    expect suspects("") == ["BAD 0.8 25/4/0/21/4", "PACK 0 100/5/10/85/5"]
+    expect suspects("limit=1") == ["BAD 0.8 25/4/0/21/4"]
     for query in ["", "limit=1"] {
       expect admin().get("/suspects?{query}").json_at("wafers")
         == `{"touched":100,"damaged":5,"clean":10,"uninspected":85,"implicated":5}`
@@ -154,7 +149,7 @@ test "a routine early inspection doesn't put the station that every wafer passes
     inspect(10, "clean", names("c", 0, 10))
     expect admin().get("/suspects").json_at("wafers")
       == `{"touched":110,"damaged":5,"clean":20,"uninspected":85,"implicated":5}`
-    expect scored("") == ["BAD 0.8 25/4/0/21", "PACK 0.5 100/5/10/85"]
+    expect suspects("") == ["BAD 0.8 25/4/0/21/4", "PACK 0.5 100/5/10/85/5"]
   })
 }
 
@@ -163,15 +158,6 @@ test "a routine early inspection doesn't put the station that every wafer passes
 fn withdraw_polishing(at: Int, lot: Str) {
   path = "/handlings?lot={lot}&at={hour(at)}&kind=station&name=CMP-2"
   expect admin().delete(path).status() == 204
-}
-
-// Each suspect is shown with its score, and its touched, damaged, clean and uninspected counts.
-fn scored(query: Str) -> List<Text> {
-  json.parse(admin().get("/suspects?{query}").body).at("suspects").items().map(suspect => {
-    names = ["touched", "damaged", "clean", "uninspected"]
-    counts = names.map(name => "{suspect.at("wafers").at(name).int()}")
-    "{suspect.at("name").text()} {suspect.at("score").float()} {counts.join("/")}"
-  })
 }
 
 fn to_inspect_in(query: Str) -> List<Text> {
@@ -188,7 +174,7 @@ test "a period's suggestions leave out a wafer that met the other suspect at any
     handle(9, "A", "station", "CMP-2", minute: 10)
     handle(13, "B", "station", "CMP-2")
     inspect(10, "scratched", "p1")
-    expect scored(morning) == ["FOUP-7 1 3/1/0/2", "CMP-2 1 1/1/0/0"]
+    expect suspects(morning) == ["FOUP-7 1 3/1/0/2/1", "CMP-2 1 1/1/0/0/1"]
     expect to_inspect_in(morning) == ["p3 in C tests FOUP-7"]
     expect to_inspect_in("{morning}&limit=1") == ["p3 in C tests FOUP-7"]
 
@@ -196,12 +182,12 @@ test "a period's suggestions leave out a wafer that met the other suspect at any
     handle(7, "D", "carrier", "FOUP-7")
     inspect(7, "clean", "p4", minute: 30)
     handle(9, "D", "station", "CMP-2", minute: 30)
-    expect scored(morning) == ["FOUP-7 1 3/1/0/2", "CMP-2 1 2/1/0/1"]
+    expect suspects(morning) == ["FOUP-7 1 3/1/0/2/1", "CMP-2 1 2/1/0/1/1"]
     expect to_inspect_in(morning) == ["p3 in C tests FOUP-7"]
 
     // p3 meets it just as the period ends.
     handle(12, "C", "station", "CMP-2")
-    expect scored(morning) == ["FOUP-7 1 3/1/0/2", "CMP-2 1 2/1/0/1"]
+    expect suspects(morning) == ["FOUP-7 1 3/1/0/2/1", "CMP-2 1 2/1/0/1/1"]
     expect to_inspect_in(morning).is_empty()
     withdraw_polishing(12, "C")
     expect to_inspect_in(morning) == ["p3 in C tests FOUP-7"]
@@ -225,7 +211,7 @@ test "a period's suggestions leave out a wafer that met the other suspect at any
       expect to_inspect_in(query) == ["p3 in F tests FOUP-7", "p5 in E tests CMP-2"]
     }
 
-    expect scored("") == ["CMP-2 1 4/1/0/3", "FOUP-7 0 4/1/1/2"]
+    expect suspects("") == ["CMP-2 1 4/1/0/3/1", "FOUP-7 0 4/1/1/2/1"]
     expect to_inspect_in("") == ["p5 in E tests CMP-2", "p3 in F tests FOUP-7"]
   })
 }

@@ -9,6 +9,7 @@ import ./scenes { admin, arrive, handle, hour, inspect, moment, move, with_serve
 
 with scenarios
 with Keys, KeyChecks = scenes.test_keys()
+with db.Pool = db.new_pool(), db.Db = test_db.of_scene()
 
 // ## Looking through whole journeys
 
@@ -36,13 +37,19 @@ fn all_histories() -> List<History> {
 
 fn to_moves(history: History) -> Moves { history.map(((at, lot)) => Move { at: moment(at), lot }) }
 
-// It writes the rows itself, since a database may hold repeated moves that the routes would refuse.
-fn save_history(wafer: Str, history: History) {
-  with db.Pool = db.new_pool(), db.Db = test_db.of_scene() {
+// Gives each history a wafer, and returns them by its name. It writes the rows itself, since a
+// database may hold repeated moves that the routes would refuse.
+fn save_all_histories() -> Map<Text, History> {
+  var histories = Map<Text, History>()
+  for number, history in all_histories() {
+    wafer = "w{number}"
+    histories[wafer] = history
     for index, (at, lot) in history {
       expect db.execute("insert into move values ({wafer}, {index + 1}, {moment(at)}, {lot})") == 1
     }
   }
+
+  histories
 }
 
 // There's a piece of equipment for every way to handle A and B in hours 0 to 3. A station handles
@@ -76,22 +83,20 @@ test "the lookup in SQL agrees with the proved journey, for every small history"
   with_server(() => {
     records = all_handling()
     log = HandlingLog.of(records)
-    var wafers = List<Text>(), met = Map<Equipment, Set<Text>>()
-    for index, history in all_histories() {
-      wafer = "w{index}"
-      save_history(wafer, history)
-      moves = to_moves(history)
-      for record in log.journey(moves) { met.get_or_insert(record.equipment, Set()).add(wafer) }
-      wafers.push(wafer)
+    histories = save_all_histories()
+    wafers = histories.keys()
+    var met = Map<Equipment, Set<Text>>()
+    for wafer, history in histories {
+      for record in log.journey(to_moves(history)) {
+        met.get_or_insert(record.equipment, Set()).add(wafer)
+      }
     }
 
     report_handling(records)
     expect wafers.size == 350 and met.size == 252  // Four carriers handle nothing after hour 0.
-    with db.Pool = db.new_pool(), db.Db = test_db.of_scene() {
-      for equipment in Set.of(records.map(each => each.equipment)) {
-        found = db.snapshot(tx => that_ever_met(edit tx, equipment, wafers.map(each => each[..])))
-        expect Set.of(found) == (met.get(equipment) else Set())
-      }
+    for equipment in Set.of(records.map(each => each.equipment)) {
+      found = db.snapshot(tx => that_ever_met(edit tx, equipment, wafers.map(each => each[..])))
+      expect Set.of(found) == (met.get(equipment) else Set())
     }
   })
 }
@@ -103,12 +108,10 @@ test "a journey reads just the handling that it shows, for every small history" 
     records = all_handling().filter(each => each.equipment.name == "0")
     report_handling(records)
     log = HandlingLog.of(records)
-    with db.Pool = db.new_pool(), db.Db = test_db.of_scene() {
-      for history in all_histories() {
-        moves = to_moves(history)
-        expect db.snapshot(tx => inherited(edit tx, moves))
-          == log.journey(moves).map(record => copy record)
-      }
+    for history in all_histories() {
+      moves = to_moves(history)
+      expect db.snapshot(tx => inherited(edit tx, moves))
+        == log.journey(moves).map(record => copy record)
     }
   })
 }
@@ -118,10 +121,8 @@ test "the next record in the index isn't taken for the one that's wanted" {
     expect arrive(0, "A", "w") == "204" and arrive(0, "B", "other") == "204"
     (lot, kind, name) = each(("A", "station", "X"), ("A", "carrier", "Y"), ("B", "carrier", "X"))
     handle(1, lot, kind, name)
-    with db.Pool = db.new_pool(), db.Db = test_db.of_scene() {
-      wanted = Equipment { kind: :carrier, name: "X" }
-      expect db.snapshot(tx => that_ever_met(edit tx, wanted, ["w"])).is_empty()
-    }
+    wanted = Equipment { kind: :carrier, name: "X" }
+    expect db.snapshot(tx => that_ever_met(edit tx, wanted, ["w"])).is_empty()
   })
 }
 
@@ -154,6 +155,23 @@ test "every wafer is looked up, even if that takes several batches" {
 
 // ## Periods
 
+test "a period with too many records is refused, and not ranked in part" {
+  with_server(() => {
+    expect arrive(0, "A", "w1") == "204"
+    handle(1, "A", "station", "ETCH")
+    match each("handlings", "moves", "inspections") {
+      "handlings" => handle(2, "A", "station", "ETCH")
+      "moves" => expect move(2, "A", "B", "w1") == "204"
+      else => for at in 2..=3 { inspect(at, "clean", "w1") }
+    }
+
+    ever = Period { from: none, to: none }
+    expect db.snapshot(tx => load(edit tx, ever, 1)) fails error.Error { status: 422, .. }
+
+    expect db.snapshot(tx => load(edit tx, ever, 2)).to_factory().wafers.size == 1
+  })
+}
+
 test "nothing outside a period counts toward its limit" {
   with_server(() => {
     expect arrive(0, "A", "a") == "204" and arrive(0, "B", "b1 b2") == "204"
@@ -163,11 +181,9 @@ test "nothing outside a period counts toward its limit" {
 
     handle(3, "A", "station", "ETCH")
     inspect(3, "clean", "a b1 b2")
-    with db.Pool = db.new_pool(), db.Db = test_db.of_scene() {
-      period = Period { from: moment(3), to: moment(4) }
-      loaded = db.snapshot(tx => load(edit tx, period, 1))
-      expect [loaded.handlings.size, loaded.moves.size, loaded.inspections.size] == [1, 1, 1]
-    }
+    period = Period { from: moment(3), to: moment(4) }
+    loaded = db.snapshot(tx => load(edit tx, period, 1))
+    expect [loaded.handlings.size, loaded.moves.size, loaded.inspections.size] == [1, 1, 1]
   })
 }
 
@@ -177,11 +193,9 @@ test "wafers that used a lot before or after a period don't get it refused" {
     expect arrive(3, "REWORK", "w") == "204" and arrive(5, "REWORK", "late") == "204"
     handle(3, "REWORK", "station", "ETCH")
     inspect(6, "clean", "early w late")
-    with db.Pool = db.new_pool(), db.Db = test_db.of_scene() {
-      period = Period { from: moment(3), to: moment(4) }
-      factory = db.snapshot(tx => load(edit tx, period, 1)).to_factory()
-      expect factory.wafers.map(wafer => wafer.name) == ["w"]
-    }
+    period = Period { from: moment(3), to: moment(4) }
+    factory = db.snapshot(tx => load(edit tx, period, 1)).to_factory()
+    expect factory.wafers.map(wafer => wafer.name) == ["w"]
   })
 }
 
@@ -193,24 +207,20 @@ fn lot_at(history: History, at: Int) -> Text? {
 test "a period loads just the wafers that were then in its lots, for every small history" {
   set_time_limit(120s)
   with_server(() => {
-    var histories = Map<Text, History>()
-    for index, history in all_histories() { histories["w{index}"] = history }
-    for wafer, history in histories { save_history(wafer, history) }
+    histories = save_all_histories()
     inspect(5, "clean", histories.keys().join(" "))
     for at in 0..5 { handle(at, "A", "station", "ETCH") }
 
     ends: List<Int?> = [none, 1, 2, 3, 4]
-    with db.Pool = db.new_pool(), db.Db = test_db.of_scene() {
-      for from in ends {
-        for to in ends {
-          hours = [0, 1, 2, 3, 4].filter(at => (from else 0) <= at < (to else 5))
-          present = histories.filter((_, history) => hours.any(at => lot_at(history, at) == "A"))
-          period = Period { from: from.map(at => moment(at)), to: to.map(at => moment(at)) }
-          loaded = db.snapshot(tx => load(edit tx, period, 10_000))
-          expect loaded.inspections.map(row => row.wafer).sorted() == present.keys().sorted()
-          expect loaded.to_factory().wafers.map(wafer => (wafer.name, wafer.moves.size)).sorted()
-            == present.map((wafer, history) => (wafer, history.size)).sorted()
-        }
+    for from in ends {
+      for to in ends {
+        hours = [0, 1, 2, 3, 4].filter(at => (from else 0) <= at < (to else 5))
+        present = histories.filter((_, history) => hours.any(at => lot_at(history, at) == "A"))
+        period = Period { from: from.map(at => moment(at)), to: to.map(at => moment(at)) }
+        loaded = db.snapshot(tx => load(edit tx, period, 10_000))
+        expect loaded.inspections.map(row => row.wafer).sorted() == present.keys().sorted()
+        expect loaded.to_factory().wafers.map(wafer => (wafer.name, wafer.moves.size)).sorted()
+          == present.map((wafer, history) => (wafer, history.size)).sorted()
       }
     }
   })
@@ -242,9 +252,7 @@ test "times that are a microsecond apart stay apart" {
 test "equipment loads just its handling and the wafers that it touched, for every small history" {
   set_time_limit(120s)
   with_server(() => {
-    var histories = Map<Text, History>()
-    for index, history in all_histories() { histories["w{index}"] = history }
-    for wafer, history in histories { save_history(wafer, history) }
+    histories = save_all_histories()
     inspect(5, "clean", histories.keys().join(" "))
 
     // Between them, these handle a lot throughout, early, late, in the middle and with a gap.
@@ -252,23 +260,21 @@ test "equipment loads just its handling and the wafers that it touched, for ever
     report_handling(records)
 
     ends: List<Int?> = [none, 1, 2, 3]
-    with db.Pool = db.new_pool(), db.Db = test_db.of_scene() {
-      for equipment in Set.of(records.map(each => each.equipment)) {
-        for from in ends {
-          for to in ends.filter(to => (from else 0) < (to else 4)) {
-            period = Period { from: from.map(at => moment(at)), to: to.map(at => moment(at)) }
-            own = records.filter(each => {
-              each.equipment == equipment and moment(from else 0) <= each.at < moment(to else 4)
-            })
+    for equipment in Set.of(records.map(each => each.equipment)) {
+      for from in ends {
+        for to in ends.filter(to => (from else 0) < (to else 4)) {
+          period = Period { from: from.map(at => moment(at)), to: to.map(at => moment(at)) }
+          own = records.filter(each => {
+            each.equipment == equipment and moment(from else 0) <= each.at < moment(to else 4)
+          })
 
-            log = HandlingLog.of(own)
-            touched = histories.filter((_, history) => log.journey(to_moves(history)).size > 0)
-            loaded = db.snapshot(tx => load_touched(edit tx, equipment, period, 10_000))
-            expect Set.of(loaded.handlings) == Set.of(own)
-            expect loaded.inspections.map(row => row.wafer).sorted() == touched.keys().sorted()
-            expect loaded.to_factory().wafers.map(wafer => (wafer.name, wafer.moves.size)).sorted()
-              == touched.map((wafer, history) => (wafer, history.size)).sorted()
-          }
+          log = HandlingLog.of(own)
+          touched = histories.filter((_, history) => log.journey(to_moves(history)).size > 0)
+          loaded = db.snapshot(tx => load_touched(edit tx, equipment, period, 10_000))
+          expect Set.of(loaded.handlings) == Set.of(own)
+          expect loaded.inspections.map(row => row.wafer).sorted() == touched.keys().sorted()
+          expect loaded.to_factory().wafers.map(wafer => (wafer.name, wafer.moves.size)).sorted()
+            == touched.map((wafer, history) => (wafer, history.size)).sorted()
         }
       }
     }
@@ -286,24 +292,22 @@ test "only equipment's own handling in the period, and its wafers' records, coun
 
     etch = Equipment { kind: :station, name: "ETCH" }
     period = Period { from: moment(2), to: moment(5) }
-    with db.Pool = db.new_pool(), db.Db = test_db.of_scene() {
-      factory = db.snapshot(tx => load_touched(edit tx, etch, period, 1)).to_factory()
-      expect factory.wafers.map(wafer => wafer.name) == ["w"]
+    factory = db.snapshot(tx => load_touched(edit tx, etch, period, 1)).to_factory()
+    expect factory.wafers.map(wafer => wafer.name) == ["w"]
 
-      // One more of any of them is too many, even if the move or the inspection is much later.
-      match each("handlings", "moves", "inspections") {
-        "handlings" => handle(2, "B", "station", "ETCH")
-        "moves" => expect move(9, "A", "B", "w") == "204"
-        else => inspect(9, "clean", "w")
-      }
-
-      expect db.snapshot(tx => load_touched(edit tx, etch, period, 1)) fails error.Error {
-        status: 422,
-        ..,
-      }
-
-      expect db.snapshot(tx => load_touched(edit tx, etch, period, 2)).to_factory().wafers.size == 1
+    // One more of any of them is too many, even if the move or the inspection is much later.
+    match each("handlings", "moves", "inspections") {
+      "handlings" => handle(2, "B", "station", "ETCH")
+      "moves" => expect move(9, "A", "B", "w") == "204"
+      else => inspect(9, "clean", "w")
     }
+
+    expect db.snapshot(tx => load_touched(edit tx, etch, period, 1)) fails error.Error {
+      status: 422,
+      ..,
+    }
+
+    expect db.snapshot(tx => load_touched(edit tx, etch, period, 2)).to_factory().wafers.size == 1
   })
 }
 
@@ -312,23 +316,19 @@ test "only equipment's own handling in the period, and its wafers' records, coun
 test "a lot has just the wafers that would inherit its handling then, for every small history" {
   set_time_limit(120s)
   with_server(() => {
-    var histories = Map<Text, History>()
-    for index, history in all_histories() { histories["w{index}"] = history }
-    for wafer, history in histories { save_history(wafer, history) }
+    histories = save_all_histories()
 
     equipment = Equipment { kind: :station, name: "ETCH" }
-    with db.Pool = db.new_pool(), db.Db = test_db.of_scene() {
-      for lot in ["A", "B", "unknown"] {
-        for at in 0..5 {
-          log = HandlingLog.of([Handling { lot, at: moment(at), equipment }])
-          present = histories.filter((_, history) => log.journey(to_moves(history)).size > 0)
-          found = db.snapshot(tx => wafers_in(edit tx, lot, moment(at), 1000))
-          expect found.sorted() == present.keys().sorted()
+    for lot in ["A", "B", "unknown"] {
+      for at in 0..5 {
+        log = HandlingLog.of([Handling { lot, at: moment(at), equipment }])
+        present = histories.filter((_, history) => log.journey(to_moves(history)).size > 0)
+        found = db.snapshot(tx => wafers_in(edit tx, lot, moment(at), 1000))
+        expect found.sorted() == present.keys().sorted()
 
-          // Wafers that had left, or hadn't joined yet, don't use up the limit.
-          few = db.snapshot(tx => wafers_in(edit tx, lot, moment(at), 3))
-          expect few.size == min(found.size, 3) and few.all(wafer => present.has(wafer))
-        }
+        // Wafers that had left, or hadn't joined yet, don't use up the limit.
+        few = db.snapshot(tx => wafers_in(edit tx, lot, moment(at), 3))
+        expect few.size == min(found.size, 3) and few.all(wafer => present.has(wafer))
       }
     }
   })

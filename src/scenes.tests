@@ -2,6 +2,7 @@
 // clock. That clock starts at 09:00 on 2027-03-01.
 import json
 import keys { FakeKeys }
+import sql
 import time
 import server/db { Schema }
 import server/scenarios { Reply, TestClient, as_user }
@@ -153,3 +154,8 @@ pub fn suggested(answer: json.Doc) -> List<Text> {
     "{each.at("wafer").text()} in {each.at("lot").text()} tests {each.at("tests").at("name").text()}"
   })
 }
+
+// ## The scene's database
+
+// `rows` is what would follow `from`, as in "move" or "move where step > 1".
+pub fn row_count(rows: Sql) -> Int { test_db.rows("select 1 from {rows}").size }

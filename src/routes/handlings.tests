@@ -1,9 +1,8 @@
 import keys { KeyChecks }
 import tasks
 import server/scenarios { Reply }
-import server/test_db
 import /src/scenes {
-  admin, arrive, handle, handling_record, hour, journey_of, move, outcome, with_server,
+  admin, arrive, handle, handling_record, hour, journey_of, move, outcome, row_count, with_server,
   with_two_lots,
 }
 
@@ -35,7 +34,7 @@ test "one bad record refuses its whole batch" {
     expect outcome(post([good, future])) == "400 bad_time handlings[1].at"
     robot = handling_record(hour(2), "A", "robot", "X")
     expect outcome(post([good, robot])) == "400 - handlings[1].kind"
-    expect test_db.rows("select lot from handling").is_empty()
+    expect row_count("handling") == 0
   })
 }
 
@@ -44,7 +43,7 @@ test "senders of the same records at once add each of them once" {
     expect arrive(1, "A", "w1") == "204"
     records = ["X", "Y", "Z"].map(name => handling_record(hour(2), "A", "station", name))
     added = tasks.map_index(3, i => post([records[i], records[(i + 1) % 3]]).int_at("added"))
-    expect added.sum() == 3 and test_db.rows("select lot from handling").size == 3
+    expect added.sum() == 3 and row_count("handling") == 3
   })
 }
 

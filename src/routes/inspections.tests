@@ -1,8 +1,8 @@
 import keys { KeyChecks }
 import server/scenarios { Reply }
-import server/test_db
 import /src/scenes {
-  admin, arrive, handle, hour, inspect, inspection_record, outcome, with_server, with_two_lots,
+  admin, arrive, handle, hour, inspect, inspection_record, outcome, row_count, with_server,
+  with_two_lots,
 }
 
 with scenarios
@@ -29,7 +29,7 @@ test "one bad inspection refuses its whole batch" {
     expect outcome(post([good, stranger])) == "409 unknown_wafer inspections[1].wafer"
     future = inspection_record("2072-02-28T04:00:00Z", "w1", "clean")
     expect outcome(post([good, future])) == "400 bad_time inspections[1].at"
-    expect test_db.rows("select wafer from inspection").is_empty()
+    expect row_count("inspection") == 0
   })
 }
 

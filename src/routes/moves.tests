@@ -7,12 +7,13 @@ import /src/database
 import /src/days
 import /src/main
 import /src/scenes {
-  admin, arrive, depart, handle, hour, journey_of, lot_report, move, outcome, take_lot, with_server,
-  with_two_lots,
+  admin, arrive, depart, handle, hour, journey_of, lot_report, move, outcome, row_count, take_lot,
+  with_server, with_two_lots,
 }
 
 with scenarios
 with Keys, KeyChecks = scenes.test_keys()
+with db.Pool = db.new_pool(), db.Db = test_db.of_scene()
 
 test "a wafer arrives in one lot, and a refused arrival saves nothing" {
   with_server(() => {
@@ -72,7 +73,7 @@ test "when several splits want one wafer at once, only one gets it" {
     refused = "409 not_in_that_lot wafers[1]"
     expect outcomes.count(each => each == "204") == 1
       and outcomes.count(each => each == refused) == 2
-    expect test_db.rows("select wafer from move where step = 2").size == 2
+    expect row_count("move where step = 2") == 2
   })
 }
 
@@ -81,7 +82,7 @@ test "when one wafer arrives in several lots at once, only one gets it" {
     outcomes = simulate(only: [], () => tasks.map_index(3, i => arrive(1, "L{i}", "w{i} wanted")))
     refused = "409 already_in_a_lot wafers[1]"
     expect outcomes.sorted() == ["204", refused, refused]
-    expect test_db.rows("select wafer from move").size == 2
+    expect row_count("move") == 2
   })
 }
 
@@ -91,7 +92,7 @@ test "a retry doesn't move a wafer twice, even if a reply is lost" {
     report = lot_report(hour(1), "A", "w1 w2")
     _ = simulate(only: [:lost_reply], () => client.post("/arrivals", report))
     expect client.post("/arrivals", report).status() == 204
-    expect test_db.rows("select wafer from move").size == 2
+    expect row_count("move") == 2
   })
 }
 
@@ -112,12 +113,10 @@ test "a report that's sent again with no key is refused, even if its wafers came
 test "the database itself refuses a move that's out of order" {
   with_server(() => {
     expect arrive(5, "A", "w1") == "204"
-    with db.Pool = db.new_pool(), db.Db = test_db.of_scene() {
-      expect db.execute("insert into move values ('w1', 1, now(), 'B')") fails _
-      expect db.execute("insert into move values ('w1', 3, now(), 'B')") fails _
-      expect db.execute("insert into move values ('w1', 2, '2026-01-01', 'B')") fails _
-      expect db.execute("insert into move values ('w1', 2, now(), 'B')") == 1
-    }
+    expect db.execute("insert into move values ('w1', 1, now(), 'B')") fails _
+    expect db.execute("insert into move values ('w1', 3, now(), 'B')") fails _
+    expect db.execute("insert into move values ('w1', 2, '2026-01-01', 'B')") fails _
+    expect db.execute("insert into move values ('w1', 2, now(), 'B')") == 1
   })
 }
 
@@ -179,7 +178,7 @@ test "among drawn reports, one is saved just when it follows the last and isn't 
       }
     }
 
-    expect test_db.rows("select wafer from move").size == saved.size
+    expect row_count("move") == saved.size
   })
 }
 
@@ -203,8 +202,6 @@ fn lot_of(wafer: Str) -> Text? {
   last = try journey.at("stays").items().last()
   if last.at("until").opt_text() is none { last.at("lot").text() } else { none }
 }
-
-fn saved_moves() -> Int { test_db.rows("select wafer from move").size }
 
 test "a whole lot is merged and shipped, and then one wafer's departure is withdrawn" {
   with_split_lot(() => {
@@ -237,9 +234,9 @@ test "a whole lot isn't taken if one of its wafers has moved since" {
   with_split_lot(() => {
     expect move(13, "A", "B", "a2") == "204"
     if each(false, true) { expect move(14, "B", "A", "a2") == "204" }
-    saved = saved_moves()
+    saved = row_count("move")
     expect take_lot(12, "A") == "409 moved_later -"
-    expect lot_of("a1") == "A" and saved_moves() == saved
+    expect lot_of("a1") == "A" and row_count("move") == saved
   })
 }
 
@@ -255,7 +252,7 @@ test "a lot that was empty at the time, or is unknown, can't be taken whole" {
   with_split_lot(() => {
     expect take_lot(7, "A") == "409 empty_lot -"
     expect take_lot(12, "Z") == "409 empty_lot -"
-    expect saved_moves() == 5
+    expect row_count("move") == 5
   })
 }
 
@@ -264,12 +261,12 @@ test "a whole lot may have had 1000 wafers at the time, and no more" {
   with_split_lot(() => {
     first = List.filled_by(1000, n => "w{n.zero_pad(3)}").join(" ")
     expect arrive(8, "BIG", first) == "204" and arrive(10, "BIG", "extra") == "204"
-    expect take_lot(11, "BIG") == "409 lot_too_large -" and saved_moves() == 1006
+    expect take_lot(11, "BIG") == "409 lot_too_large -" and row_count("move") == 1006
 
     // That comes before moved_later.
     expect depart(12, "BIG", "extra") == "204"
     expect take_lot(11, "BIG") == "409 lot_too_large -"
-    expect take_lot(9, "BIG") == "200 {first}" and saved_moves() == 2007
+    expect take_lot(9, "BIG") == "200 {first}" and row_count("move") == 2007
   })
 }
 
@@ -294,7 +291,7 @@ test "a report has either a list of wafers or whole_lot, and an arrival always h
       expect admin().post("/arrivals", arrival + rest).status() == 400
     }
 
-    expect saved_moves() == 5
+    expect row_count("move") == 5
     expect admin().post(path, start + `,"wafers":["a1"],"whole_lot":false}`).status() == 204
     expect lot_of("a1") != "A" and lot_of("a2") == "A"
   })
@@ -309,7 +306,7 @@ test "a whole-lot report's role, time and lots are checked like any other's" {
     expect take_lot(12, "A", "B\u{a0}") == "400 - to"
     tomorrow = scenes.hour_of("2027-03-02T00:00:00.000Z")
     for lot in ["A", "Z"] { expect take_lot(tomorrow, lot, to) == "400 bad_time at" }
-    expect saved_moves() == 5
+    expect row_count("move") == 5
   })
 }
 
@@ -409,7 +406,7 @@ test "a whole lot that's sent again isn't moved twice, even if its wafers came s
 
     // That comes before moved_later.
     expect depart(3, "A", each("w0", "w1", "w2")) == "204"
-    expect take_lot(2, "A", "B") == "409 already_made -" and saved_moves() == 8
+    expect take_lot(2, "A", "B") == "409 already_made -" and row_count("move") == 8
   })
 }
 
@@ -422,7 +419,7 @@ test "a whole lot isn't taken if its wafers were listed for that move, and came 
 
     // A later move comes first, whichever wafer made it.
     expect depart(3, "A", each("w0", "w1", "w2")) == "204"
-    expect take_lot(2, "A", "B") == "409 moved_later -" and saved_moves() == 8
+    expect take_lot(2, "A", "B") == "409 moved_later -" and row_count("move") == 8
   })
 }
 
@@ -476,10 +473,10 @@ test "whatever fails, a whole lot is taken whole or not at all, and a retry name
     expect arrive(1, "A", "w1 w2 w3") == "204"
     client = admin().with_header("idempotency-key", "k")
     reply = simulate(() => scenes.post_whole_lot(client, 2, "A", none))
-    expect saved_moves() == 6 or (saved_moves() == 3 and reply.end is not :status(200))
+    expect row_count("move") == 6 or (row_count("move") == 3 and reply.end is not :status(200))
 
     expect scenes.post_whole_lot(client, 2, "A", none).body == `{"wafers":["w1","w2","w3"]}`
-    expect saved_moves() == 6
+    expect row_count("move") == 6
   })
 }
 
@@ -488,7 +485,7 @@ test "when several reports want one whole lot at once, only one gets it" {
     expect arrive(1, "A", "w1 w2") == "204"
     outcomes = simulate(only: [], () => tasks.map_index(3, i => take_lot(2, "A", "L{i}")))
     expect outcomes.sorted() == ["200 w1 w2", "409 empty_lot -", "409 empty_lot -"]
-    expect saved_moves() == 4
+    expect row_count("move") == 4
   })
 }
 

@@ -1,8 +1,8 @@
 import keys { KeyChecks }
+import sql
 import url { Param }
 import server/scenarios { Reply, anonymous }
-import server/test_db
-import /src/scenes { admin, depart, handle, hour, inspect, outcome, with_two_lots }
+import /src/scenes { admin, depart, handle, hour, inspect, outcome, row_count, with_two_lots }
 
 with scenarios
 with Keys, KeyChecks = scenes.test_keys()
@@ -44,14 +44,6 @@ fn send(route: Str, query: Str) -> Reply {
   admin().delete("{route.trim_prefix("DELETE ")}?{query}")
 }
 
-fn saved_records() -> List<Int> {
-  [
-    test_db.rows("select wafer from move").size,
-    test_db.rows("select lot from handling").size,
-    test_db.rows("select wafer from inspection").size,
-  ]
-}
-
 test "no question or withdrawal is carried out with part of its query ignored" {
   set_time_limit(120s)
   with_two_lots(() => {
@@ -63,7 +55,8 @@ test "no question or withdrawal is carried out with part of its query ignored" {
     expect routes.size >= 6
     any_route_takes =
       routes.flat_map(route => url.parse_query(full_query(route))).map(each => copy each.name)
-    before = saved_records()
+    tables: List<Sql> = ["move", "handling", "inspection"]
+    before = tables.map(table => row_count(table))
     for route in routes {
       query = full_query(route)
       taken = url.parse_query(query)
@@ -96,7 +89,7 @@ test "no question or withdrawal is carried out with part of its query ignored" {
         expect outcome(send(route, sent)) == "400 - -"  // There's no name to give.
       }
 
-      expect saved_records() == before
+      expect tables.map(table => row_count(table)) == before
     }
 
     // An escape in a name, or an & with nothing after it, doesn't make another field.

@@ -3,12 +3,18 @@ import keys { KeyChecks }
 import unicode
 import server/scenarios { Reply, TestClient }
 import server/test_db
-import /src/scenes { admin, arrive, hour, move, outcome, with_server }
+import /src/scenes { admin, arrive, hour, move, outcome, row_count, with_server }
 
 with scenarios
 with Keys, KeyChecks = scenes.test_keys()
+with db.Pool = db.new_pool(), db.Db = test_db.of_scene()
 
-type Report = moves | handlings | inspections
+// `rows` are those that it saves.
+table Report  | rows: Sql {
+  moves       | "move where step > 1"
+  handlings   | "handling"
+  inspections | "inspection"
+}
 
 // Each has three records, and needs w1, w2 and w3 to be in lot A.
 fn Report.send(self, client: TestClient) -> Reply {
@@ -25,14 +31,6 @@ fn Report.send(self, client: TestClient) -> Reply {
   client.post("/{@name}", "\{\"{@name}\":[{records.join(",")}]\}")
 }
 
-fn Report.saved_rows(self) -> Int {
-  match self {
-    :moves => test_db.rows("select wafer from move where step > 1").size
-    :handlings => test_db.rows("select lot from handling").size
-    :inspections => test_db.rows("select wafer from inspection").size
-  }
-}
-
 test "whatever fails, a report is saved whole or not at all, and once after a retry" {
   set_time_limit(5m)
   with_server(() => {
@@ -40,11 +38,11 @@ test "whatever fails, a report is saved whole or not at all, and once after a re
     report = each(Report.all)
     client = admin().with_header("idempotency-key", "k")
     reply = simulate(() => report.send(client))
-    saved = report.saved_rows()
+    saved = row_count(report.rows)
     expect saved == 3 or (saved == 0 and reply.end is not :status(200 | 204))
 
     expect report.send(client).status() == if report == :moves { 204 } else { 200 }
-    expect report.saved_rows() == 3
+    expect row_count(report.rows) == 3
   })
 }
 
@@ -58,7 +56,7 @@ test "a move that's sent again is refused, and its key protects it even if the w
 
     expect move(each(2, 3), "B", "A", "w1 w2 w3") == "204"
     expect report.send(client).status() == 204
-    expect report.saved_rows() == 6
+    expect row_count(report.rows) == 6
   })
 }
 
@@ -74,7 +72,7 @@ test "for a day, a batch that's retried with its key doesn't bring back a withdr
     expect admin().delete(path).status() == 204
 
     scenarios.wait(24h - 5m)
-    expect report.send(client).body == first and report.saved_rows() == 2
+    expect report.send(client).body == first and row_count(report.rows) == 2
     scenarios.wait(10m)
     expect report.send(client).body == `{"added":1,"repeated":2}`
   })
@@ -133,10 +131,8 @@ test "records that were saved with such a name can still be read, moved on and w
   with_server(() => {
     (name, in_query) =
       each(("X\u{a0}", "X%C2%A0"), ("X\u{2060}", "X%E2%81%A0"), ("\u{ad}X", "%C2%ADX"))
-    with db.Pool = db.new_pool(), db.Db = test_db.of_scene() {
-      expect db.execute("insert into move values ({name}, 1, '2026-06-01T01:00Z', {name})") == 1
-      expect db.execute("insert into handling select lot, at, 'carrier', lot from move") == 1
-    }
+    expect db.execute("insert into move values ({name}, 1, '2026-06-01T01:00Z', {name})") == 1
+    expect db.execute("insert into handling select lot, at, 'carrier', lot from move") == 1
 
     expect scenes.journey_of(in_query) == name
     expect admin().get("/exposure?kind=carrier&name={in_query}").text_at("hold.0.lot") == name

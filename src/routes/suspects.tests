@@ -1,10 +1,7 @@
-import error
 import json
 import keys { KeyChecks }
 import tasks
 import server/scenarios
-import server/test_db
-import /src/records { Period }
 import /src/scenes { admin, arrive, depart, handle, hour, inspect, move, outcome, with_server }
 
 with scenarios
@@ -68,24 +65,6 @@ test "a limit is from 1 to 10000" {
     }
 
     expect admin().get("/suspects?limit=10000").status() == 200
-  })
-}
-
-test "a period with too many records is refused, and not ranked in part" {
-  with_server(() => {
-    expect arrive(0, "A", "w1") == "204"
-    handle(1, "A", "station", "ETCH")
-    match each("handlings", "moves", "inspections") {
-      "handlings" => handle(2, "A", "station", "ETCH")
-      "moves" => expect move(2, "A", "B", "w1") == "204"
-      else => for at in 2..=3 { inspect(at, "clean", "w1") }
-    }
-
-    with db.Pool = db.new_pool(), db.Db = test_db.of_scene() {
-      ever = Period { from: none, to: none }
-      expect db.snapshot(tx => records.load(edit tx, ever, 1)) fails error.Error { status: 422, .. }
-      expect db.snapshot(tx => records.load(edit tx, ever, 2)).to_factory().wafers.size == 1
-    }
   })
 }
 

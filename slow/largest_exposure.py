@@ -6,19 +6,13 @@ It needs psql and an empty database, and takes a few minutes. After `stet build`
     PROGRAM=tmp/main PORT=8080 URL=http://127.0.0.1:8080 DATA=$(mktemp -d) \\
       kit/bin/with-database slow/largest_exposure.py
 """
-import os
-import subprocess
 import sys
 from pathlib import Path
 
 sys.path.append(str(Path(__file__).resolve().parent.parent / "test"))
-from serving import at, call, running_server, timed
+from serving import at, call, running_server, sql, timed
 
 WAFERS = 1_000_000
-
-
-def sql(statements):
-    subprocess.run(["psql", os.environ["DATABASE_URL"], "-qc", statements], check=True)
 
 
 def fill(lot_size, result, inspected, wafers=WAFERS):

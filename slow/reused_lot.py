@@ -6,13 +6,11 @@ It needs psql and an empty database, and takes a few minutes. After `stet build`
     PROGRAM=tmp/main PORT=8080 URL=http://127.0.0.1:8080 DATA=$(mktemp -d) \\
       kit/bin/with-database slow/reused_lot.py
 """
-import os
-import subprocess
 import sys
 from pathlib import Path
 
 sys.path.append(str(Path(__file__).resolve().parent.parent / "test"))
-from serving import at, call, running_server, timed
+from serving import at, call, running_server, sql, timed
 
 WAFERS = 510_000
 
@@ -32,7 +30,7 @@ HISTORY = f"""
 
 def main():
     with running_server():
-        subprocess.run(["psql", os.environ["DATABASE_URL"], "-qc", HISTORY], check=True)
+        sql(HISTORY)
         for hour in (0, 4000, 8000):
             path = f"/suspects?from={at(hour)}&to={at(hour + 1)}"
             counts = timed(f"hour {hour}", lambda: call("GET", path))["wafers"]

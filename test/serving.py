@@ -39,6 +39,11 @@ def send(name, records):
         assert sum(receipt["added"] for receipt in receipts) == len(records)
 
 
+def sql(statements):
+    """Writes straight to the database, for a history that would take too long to report."""
+    subprocess.run(["psql", os.environ["DATABASE_URL"], "-qc", statements], check=True)
+
+
 def timed(label, work):
     began = time.monotonic()
     result = work()

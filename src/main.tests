@@ -2,7 +2,10 @@ import json
 import random
 import server/scenarios { anonymous }
 import ./days
-import ./model { Event, Hours, ModelExposure }
+import ./model {
+  Event, Hours, ModelDamage, ModelDay, ModelDeparture, ModelExposure, ModelHold, ModelRecall,
+  ModelTotals,
+}
 import ./scenes { add_account, admin, counts_in, hour, hour_of, lot_report, with_server }
 
 with scenarios
@@ -136,25 +139,44 @@ test "in any period, a suggested wafer's journey has the suspect that it tests a
 
 fn names(entry: json.Node) -> List<Text> { entry.at("wafers").items().map(name => name.text()) }
 
+fn read_departure(entry: json.Node) -> ModelDeparture {
+  ModelDeparture { lot: entry.at("lot").text(), left: hour_of(entry.at("left").text()) }
+}
+
+fn read_damage(entry: json.Node) -> ModelDamage {
+  departure = entry.at("departure")
+  ModelDamage {
+    wafer: entry.at("wafer").text(),
+    lot: entry.at("lot").opt_text(),
+    departure: if departure.at("lot").opt_text() is none {
+      none
+    } else {
+      read_departure(departure)
+    },
+    found: hour_of(entry.at("found").text()),
+    implicated: entry.at("implicated").bool(),
+  }
+}
+
 fn read_exposure(answer: json.Doc) -> ModelExposure {
+  totals = answer.at("wafers")
   ModelExposure {
-    totals: ["touched", "damaged", "cleared", "at_risk"].map(
-      name => answer.at("wafers").at(name).int()
-    ),
-    hold: answer.at("hold")
-      .items()
-      .map(each => (each.at("lot").text(), each.at("size").int(), names(each))),
-    recall: answer.at("recall")
-      .items()
-      .map(each => (each.at("lot").text(), hour_of(each.at("left").text()), names(each))),
-    damaged: answer.at("damaged").items().map(each => {
-      (wafer, lot) = (each.at("wafer").text(), each.at("lot").opt_text())
-      gone = each.at("departure")
-      departure =
-        gone.at("lot").opt_text().map(from => (copy from, hour_of(gone.at("left").text())))
-      (wafer, lot, departure, hour_of(each.at("found").text()), each.at("implicated").bool())
+    totals: ModelTotals {
+      touched: totals.at("touched").int(),
+      damaged: totals.at("damaged").int(),
+      cleared: totals.at("cleared").int(),
+      at_risk: totals.at("at_risk").int(),
+    },
+    hold: answer.at("hold").items().map(each => {
+      ModelHold { lot: each.at("lot").text(), size: each.at("size").int(), wafers: names(each) }
     }),
-    days: answer.at("days").items().map(each => (hour_of(each.at("day").text()), counts_in(each))),
+    recall: answer.at("recall").items().map(each => {
+      ModelRecall { departure: read_departure(each), wafers: names(each) }
+    }),
+    damaged: answer.at("damaged").items().map(each => read_damage(each)),
+    days: answer.at("days").items().map(each => {
+      ModelDay { day: hour_of(each.at("day").text()), counts: counts_in(each) }
+    }),
   }
 }
 
@@ -172,16 +194,17 @@ fn check_exposures(events: [Event], period: Hours) {
     expect answer == model.exposure(events, period, "{kind} {name}")
 
     // These don't rely on the model.
-    named = (answer.hold + answer.recall).flat_map(entry => entry.2)
-    expect named.size == Set.of(named).size == answer.totals[3]
-    expect answer.totals[0] == answer.totals[1..].sum()
-    expect answer.damaged.all(each => (each.1 is none) != (each.2 is none))
-    implicated = answer.damaged.count(each => each.4)
+    totals = answer.totals
+    named = answer.hold.flat_map(each => each.wafers) + answer.recall.flat_map(each => each.wafers)
+    expect named.size == Set.of(named).size == totals.at_risk
+    expect totals.touched == totals.damaged + totals.cleared + totals.at_risk
+    expect answer.damaged.all(each => (each.lot is none) != (each.departure is none))
+    implicated = answer.damaged.count(each => each.implicated)
     match suspects.at("suspects").items().first_where(each => equipment(each) == "{kind} {name}") {
       some(suspect) => {
         ranked = counts_in(suspect)
-        expect [ranked.touched, ranked.damaged] == answer.totals[..2]
-          and ranked.implicated == implicated
+        expect ranked.touched == totals.touched and ranked.damaged == totals.damaged
+        expect ranked.implicated == implicated
       }
       none => expect implicated == 0
     }

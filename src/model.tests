@@ -14,22 +14,30 @@ pub data Hours { from: Int? = none, to: Int? = none }
 
 fn Hours.has(self, at: Int) -> Bool { (@from else at) <= at < (@to else at + 1) }
 
-// `journey` has all that it ever met, and the sets only what it met in the period.
+pub data ModelDeparture { lot: Text, left: Int }
+
+// `journey` has all the equipment that it ever met, and the sets only what it met in the period.
+// A scratch overrules `clean_for`.
 pub data ModelWafer {
   name: Text,
   lot: Text? = none,
-  departure: (Int, Text)? = none,
+  departure: ModelDeparture? = none,
   journey: List<Text> = [],
   touched_by: Set<Text> = Set(),
-  since_last_look: Set<Text> = Set(),
-  cleared: Set<Text> = Set(),
-  blamed: Set<Text> = Set(),
+  since_last_look: Set<Text> = Set(),  // What has had it since it was last inspected.
+  clean_for: Set<Text> = Set(),        // What had it at any time before it was last found clean.
+  implicates: Set<Text> = Set(),       // What had it between its first scratch and the look before.
   is_scratched: Bool = false,
   found: Int? = none,
 }
 
 fn ModelWafer.move(edit self, at: Int, to: Text?) {
-  @departure = if to is none and @lot is some(lot) { (at, copy lot) } else { none }
+  @departure = if to is none and @lot is some(lot) {
+    ModelDeparture { lot, left: at }
+  } else {
+    none
+  }
+
   @lot = to
 }
 
@@ -44,7 +52,7 @@ fn ModelWafer.inspect(edit self, at: Int, is_scratched: Bool) {
   if @is_scratched { return }
   @is_scratched = is_scratched
   if is_scratched { @found = at }
-  if is_scratched { @blamed = @since_last_look } else { @cleared = @touched_by }
+  if is_scratched { @implicates = @since_last_look } else { @clean_for = @touched_by }
   @since_last_look = Set()
 }
 
@@ -64,11 +72,11 @@ pub fn play(day: [Event], period: Hours) -> List<ModelWafer> {
 }
 
 fn ModelWafer.is_clean_for(self, equipment: Str) -> Bool {
-  not @is_scratched and @cleared.has(equipment)
+  not @is_scratched and @clean_for.has(equipment)
 }
 
 fn ModelWafer.is_uninspected_for(self, equipment: Str) -> Bool {
-  not @is_scratched and @touched_by.has(equipment) and not @cleared.has(equipment)
+  not @is_scratched and @touched_by.has(equipment) and not @clean_for.has(equipment)
 }
 
 pub data ModelCounts { touched: Int, damaged: Int, clean: Int, uninspected: Int, implicated: Int }
@@ -85,12 +93,12 @@ pub data ModelSuspect { name: Text, points: Int, score: F64, counts: ModelCounts
 pub fn totals(wafers: [ModelWafer]) -> ModelCounts {
   touched = wafers.filter(wafer => wafer.touched_by.size > 0)
   unharmed = touched.filter(wafer => not wafer.is_scratched)
-  blamed = Set.of(wafers.flat_map(wafer => wafer.blamed.keys()))
+  suspected = Set.of(wafers.flat_map(wafer => wafer.implicates.keys()))
   clean = unharmed.count(wafer => {
-    if wafer.touched_by.has_any(blamed) {
-      wafer.cleared.has_any(blamed)
+    if wafer.touched_by.has_any(suspected) {
+      wafer.clean_for.has_any(suspected)
     } else {
-      wafer.cleared.size > 0
+      wafer.clean_for.size > 0
     }
   })
 
@@ -99,7 +107,7 @@ pub fn totals(wafers: [ModelWafer]) -> ModelCounts {
     damaged: touched.count(wafer => wafer.is_scratched),
     clean,
     uninspected: unharmed.size - clean,
-    implicated: touched.count(wafer => wafer.blamed.size > 0),
+    implicated: touched.count(wafer => wafer.implicates.size > 0),
   }
 }
 
@@ -110,12 +118,12 @@ fn counts_for(wafers: [ModelWafer], equipment: Str) -> ModelCounts {
     damaged: touched.count(wafer => wafer.is_scratched),
     clean: touched.count(wafer => wafer.is_clean_for(equipment)),
     uninspected: touched.count(wafer => wafer.is_uninspected_for(equipment)),
-    implicated: touched.count(wafer => wafer.blamed.has(equipment)),
+    implicated: touched.count(wafer => wafer.implicates.has(equipment)),
   }
 }
 
 pub fn suspects(wafers: [ModelWafer]) -> List<ModelSuspect> {
-  all_implicated = wafers.count(wafer => wafer.blamed.size > 0)
+  all_implicated = wafers.count(wafer => wafer.implicates.size > 0)
   all_clean = max(totals(wafers).clean, 1)
 
   var found = List<ModelSuspect>()
@@ -133,10 +141,13 @@ pub fn suspects(wafers: [ModelWafer]) -> List<ModelSuspect> {
   found.sorted_by(each => (-each.points, -each.counts.implicated, each.name[..]))
 }
 
+// `side` is 0 if it tests the top suspect, and 1 for the second. `turn` is its place on that side.
+data ModelSuggestion { turn: Int, side: Int, line: Text }
+
 // Each is written as "wafer in lot tests equipment".
 pub fn to_inspect(wafers: [ModelWafer], ranked: [ModelSuspect]) -> List<Text> {
   if ranked.size < 2 { return [] }
-  var lines = List<(Int, Int, Text)>()
+  var suggested = List<ModelSuggestion>()
   for side in 0..2 {
     (tested, other) = (ranked[side].name, ranked[1 - side].name)
     useful = wafers.filter(wafer => {
@@ -144,11 +155,12 @@ pub fn to_inspect(wafers: [ModelWafer], ranked: [ModelSuspect]) -> List<Text> {
     })
 
     for turn, wafer in useful.sorted_by(each => (doubt(each, ranked[2..]), each.name[..])) {
-      lines.push((turn, side, "{wafer.name} in {wafer.lot else ""} tests {tested}"))
+      line = "{wafer.name} in {wafer.lot else ""} tests {tested}"
+      suggested.push(ModelSuggestion { turn, side, line })
     }
   }
 
-  lines.sorted().map(line => line.2)
+  suggested.sorted_by(each => (each.turn, each.side)).map(each => copy each.line)
 }
 
 fn doubt(wafer: ModelWafer, rivals: [ModelSuspect]) -> Int {
@@ -194,15 +206,28 @@ pub fn in_order(day: [Event]) -> List<Event> {
 
 // ## The wafers that one piece of equipment has put at risk
 
-// `totals` has the touched, damaged, cleared and at-risk counts. The lists have the fields of the
-// answer's entries in the same order, with times in hours.
+// These have the fields of the answer from /exposure, with times in hours.
 pub data ModelExposure {
-  totals: List<Int>,
-  hold: List<(Text, Int, List<Text>)>,
-  recall: List<(Text, Int, List<Text>)>,
-  damaged: List<(Text, Text?, (Text, Int)?, Int, Bool)>,
-  days: List<(Int, ModelCounts)>,
+  totals: ModelTotals,
+  hold: List<ModelHold>,
+  recall: List<ModelRecall>,
+  damaged: List<ModelDamage>,
+  days: List<ModelDay>,
 }
+
+pub data ModelTotals { touched: Int, damaged: Int, cleared: Int, at_risk: Int }
+pub data ModelHold { lot: Text, size: Int, wafers: List<Text> }
+pub data ModelRecall { departure: ModelDeparture, wafers: List<Text> }
+
+pub data ModelDamage {
+  wafer: Text,
+  lot: Text?,
+  departure: ModelDeparture?,
+  found: Int,
+  implicated: Bool,
+}
+
+pub data ModelDay { day: Int, counts: ModelCounts }
 
 pub fn exposure(events: [Event], period: Hours, equipment: Str) -> ModelExposure {
   wafers = play(events, period).sorted_by(wafer => wafer.name[..])
@@ -210,38 +235,49 @@ pub fn exposure(events: [Event], period: Hours, equipment: Str) -> ModelExposure
   unharmed = touched.filter(wafer => not wafer.is_scratched)
   at_risk = unharmed.filter(wafer => wafer.since_last_look.has(equipment))
 
-  hold = Set.of(at_risk.filter_map(wafer => wafer.lot)).keys().sorted().map(lot => {
-    names = at_risk.filter(wafer => wafer.lot == lot).map(wafer => copy wafer.name)
-    (copy lot, wafers.count(wafer => wafer.lot == lot), names)
+  hold = Set.of(at_risk.filter_map(wafer => wafer.lot)).keys().map(lot => ModelHold {
+    lot,
+    size: wafers.count(wafer => wafer.lot == lot),
+    wafers: at_risk.filter(wafer => wafer.lot == lot).map(wafer => copy wafer.name),
   })
 
-  recall = Set.of(at_risk.filter_map(wafer => wafer.departure)).keys().sorted().map(departure => {
-    names = at_risk.filter(wafer => wafer.departure == departure).map(wafer => copy wafer.name)
-    (copy departure.1, departure.0, names)
-  })
+  recall = Set.of(at_risk.filter_map(wafer => wafer.departure))
+    .keys()
+    .map(departure => ModelRecall {
+      departure,
+      wafers: at_risk.filter(wafer => wafer.departure == departure).map(wafer => copy wafer.name),
+    })
 
-  damaged = touched.filter_map(wafer => {
-    departure = wafer.departure.map(((left, lot)) => (copy lot, left))
-    (copy wafer.name, copy wafer.lot, departure, try wafer.found, wafer.blamed.has(equipment))
+  damaged = touched.filter_map(wafer => ModelDamage {
+    wafer: wafer.name,
+    lot: wafer.lot,
+    departure: wafer.departure,
+    found: try wafer.found,
+    implicated: wafer.implicates.has(equipment),
   })
 
   ModelExposure {
-    totals: [touched.size, damaged.size, unharmed.size - at_risk.size, at_risk.size],
-    hold,
-    recall,
-    damaged: damaged.sorted_by(each => each.3),
+    totals: ModelTotals {
+      touched: touched.size,
+      damaged: damaged.size,
+      cleared: unharmed.size - at_risk.size,
+      at_risk: at_risk.size,
+    },
+    hold: hold.sorted_by(each => each.lot[..]),
+    recall: recall.sorted_by(each => (each.departure.left, each.departure.lot[..])),
+    damaged: damaged.sorted_by(each => each.found),
     days: daily_counts(events, period, equipment),
   }
 }
 
 // It plays everything again for each day, with that day's part of the period as the period.
-fn daily_counts(events: [Event], period: Hours, equipment: Str) -> List<(Int, ModelCounts)> {
-  var days = List<(Int, ModelCounts)>()
+fn daily_counts(events: [Event], period: Hours, equipment: Str) -> List<ModelDay> {
+  var days = List<ModelDay>()
   for midnight in -72..24 by 24 {
     from = max(midnight, period.from else midnight)
     to = min(midnight + 24, period.to else midnight + 24)
     counts = counts_for(play(events, Hours { from, to }), equipment)
-    if counts.touched > 0 { days.push((midnight, counts)) }
+    if counts.touched > 0 { days.push(ModelDay { day: midnight, counts }) }
   }
 
   days

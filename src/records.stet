@@ -1,4 +1,4 @@
-// Reads all that an analysis needs from the database, and which wafers a lot had.
+// Reads all that an analysis needs from the database.
 part proofs/records
 
 import error
@@ -209,17 +209,6 @@ pub fn lot_sizes(edit tx: Tx, lots: [Str]) -> Map<Text, Int> {
     group by wanted.lot
     """)
   Map.of(rows, row => (row.lot, row.size))
-}
-
-// Returns up to `limit` of the wafers that were in the lot at that time, in no particular order.
-pub fn wafers_in(edit tx: Tx, lot: Str, at: Moment, limit: Size) -> List<Text> {
-  tx.all<Text>("""
-    select wafer from {access.moves()}
-    where move.lot = {lot} and move.at <= {at} and not exists (
-      select 1 from {access.moves()} next
-      where next.wafer = move.wafer and next.step = move.step + 1 and next.at <= {at})
-    limit {limit}
-    """)
 }
 
 // ## For claims

@@ -6,6 +6,7 @@ import server/test_db
 import ./core/handling { Kind }
 import ./core/lineage { Moves }
 import ./scenes { admin, arrive, handle, hour, inspect, moment, move, with_server }
+import ./storage/moves { wafers_in }
 
 with scenarios
 with Keys, KeyChecks = scenes.test_keys()

@@ -1,14 +1,13 @@
 // The routes that put wafers in lots, move them between lots and take them out again.
 import error
 import json { Json }
-import sql { Row }
 import server/db { Tx }
 import server/http
 import server/verbs { Verbs }
 import /src/access { Recorder }
 import /src/core/lineage { LotRefusal, Move, Refusal, most_wafers }
 import /src/core/names { Name, NewName }
-import /src/records
+import /src/storage/moves as storage { Recent, SavedMove }
 import ./queries { Strict }
 import ./reports
 
@@ -95,47 +94,34 @@ data WhichMove is http.Query { wafer: Name, at: Moment, to: Name? = none }
 // Only the latest can go, since each move was checked against the one before it.
 fn withdraw_move(recorder: Recorder, edit tx: Tx, query: Strict<WhichMove>) {
   which = query.fields
-  saved = error.found(
-    tx.one<SavedMove>(
-      "select * from {access.moves()} where wafer = {which.wafer} order by step desc limit 1"
-    )
-  )
+  saved = error.found(storage.latest_move(edit tx, which.wafer))
   if saved.move != (Move { at: which.at, lot: which.to }) {
     fail error.conflict("that isn't the wafer's latest move", code: "not_latest")
   }
 
-  tx.must_change(
-    "delete from {access.moves_for(recorder)} where wafer = {saved.wafer} and step = {saved.step}"
-  )
+  storage.delete_move(recorder, edit tx, saved)
 }
-
-// A wafer's moves are numbered from 1. `whole_lot` is the lot that the report took, and is none if
-// that listed its wafers.
-data SavedMove is Row { wafer: Text, step: Int, move: Move, whole_lot: Text? }
-
-// Each wafer's moves, in order. One that has never been in a lot has no entry.
-type Recent = Map<Text, List<SavedMove>>
 
 fn move_wafers(recorder: Recorder, edit tx: Tx, wafers: [Name], source: Text?, move: Move) {
   reports.check_time(move.at, "at")
-  recent = recent_moves(edit tx, wafers, move.at)
+  recent = storage.recent_moves(edit tx, wafers, move.at)
   for index, wafer in wafers {
     if lineage.refusal(made_by(recent, wafer), source, move) is some(refusal) {
       fail error.with_field(error.conflict(reason(refusal), code: "{refusal}"), "wafers[{index}]")
     }
   }
 
-  save_moves(recorder, edit tx, wafers, recent, move, whole_lot: none)
+  save_moves(recorder, edit tx, wafers, recent, move, taken_lot: none)
 }
 
 fn move_whole_lot(recorder: Recorder, edit tx: Tx, lot: Text, move: Move) -> Taken {
   // It asks for the report's lot and time, and never goes on with an answer that was cut short.
-  claim before records.wafers_in(_, asked, when, limit) {
+  claim before storage.wafers_in(_, asked, when, limit) {
     asked == lot and when == move.at and limit > 1000
   }
 
   claim if succeeds {
-    any records.wafers_in(_, _, _, _) returned found {
+    any storage.wafers_in(_, _, _, _) returned found {
       1 <= found.size <= 1000 and is_permutation(result.wafers, found) and result.wafers.is_sorted()
     }
   }
@@ -147,40 +133,31 @@ fn move_whole_lot(recorder: Recorder, edit tx: Tx, lot: Text, move: Move) -> Tak
   }
 
   claim before save_moves(_, _, moved, checked, _, _) {
-    (any recent_moves(_, _, _) returned loaded { identical(checked, loaded) })
+    (any storage.recent_moves(_, _, _) returned loaded { identical(checked, loaded) })
       and every wafer in moved { lineage.belonged(made_by(checked, wafer), lot, move.at) }
   }
 
   // Nothing is saved if an earlier copy's moves are found, and a later copy can find these.
   claim before save_moves(_, _, _, _, saved, marked) {
-    marked == lot and was_taken_whole(_, lot, saved) returned false
+    marked == lot and storage.was_taken_whole(_, lot, saved) returned false
   }
 
   reports.check_time(move.at, "at")
 
   // The lot may have other wafers at that time by now, so their own moves wouldn't show a repeat.
-  if was_taken_whole(edit tx, lot, move) {
+  if storage.was_taken_whole(edit tx, lot, move) {
     fail error.conflict("the whole lot has already made that move", code: "already_made")
   }
 
   // They're sorted here, since the database may not order names by their bytes.
-  wafers = records.wafers_in(edit tx, lot, move.at, most_wafers + 1).sorted()
-  recent = recent_moves(edit tx, wafers, move.at)
+  wafers = storage.wafers_in(edit tx, lot, move.at, most_wafers + 1).sorted()
+  recent = storage.recent_moves(edit tx, wafers, move.at)
   if lineage.lot_refusal(wafers.map(wafer => made_by(recent, wafer)), lot, move) is some(refusal) {
     fail lot_conflict(refusal)
   }
 
-  save_moves(recorder, edit tx, wafers, recent, move, whole_lot: lot)
+  save_moves(recorder, edit tx, wafers, recent, move, taken_lot: lot)
   Taken { wafers }
-}
-
-// Whether any move stands that was made by a whole-lot report with these lots and this time.
-fn was_taken_whole(edit tx: Tx, lot: Text, move: Move) -> Bool {
-  tx.one<Text>("""
-    select wafer from {access.moves()}
-    where whole_lot = {lot} and at = {move.at} and lot is not distinct from {move.lot} limit 1
-    """)
-    is not none
 }
 
 fn made_by(recent: Recent, wafer: Str) -> List<Move> {
@@ -193,36 +170,23 @@ fn save_moves(
   wafers: [Text],
   recent: Recent,
   move: Move,
-  whole_lot: Text?,
+  taken_lot: Text?,
 ) {
   claim reports.add_rows.calls.size <= 1
   claim if succeeds {
     any reports.add_rows<access.Moves, SavedMove, Str>(rows: added) returned _ {
       added.size == wafers.size and every i, row in added {
-        row.wafer == wafers[i] and row.move == move and row.whole_lot == whole_lot
+        row.wafer == wafers[i] and row.move == move and row.taken_lot == taken_lot
       }
     }
   }
 
   rows = wafers.map(wafer => {
     made = recent.get(wafer) else []
-    SavedMove { wafer, step: (made.last()?.step else 0) + 1, move, whole_lot }
+    SavedMove { wafer, step: (made.last()?.step else 0) + 1, move, taken_lot }
   })
 
   _ = reports.add_rows(edit tx, access.moves_for(recorder), rows, row => row.wafer[..])
-}
-
-// Returns all that a move at this time is checked against, in order: each wafer's latest move, any
-// that it made at that very moment, and the one before those.
-fn recent_moves(edit tx: Tx, wafers: [Text], at: Moment) -> Recent {
-  rows = tx.all<SavedMove>("""
-    select wafer, step, at, lot, whole_lot
-    from (
-      select *, lead(at) over (partition by wafer order by step) as until
-      from {access.moves()} where wafer = any({wafers})) stay
-    where until is null or until = {at} order by wafer, step
-    """)
-  rows.group_by(row => row.wafer)
 }
 
 fn lot_conflict(refusal: LotRefusal) -> error.Error {

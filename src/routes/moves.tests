@@ -1,5 +1,6 @@
 import keys { KeyChecks }
 import random
+import sql
 import tasks
 import server/scenarios { Reply }
 import server/test_db

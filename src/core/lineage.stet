@@ -33,11 +33,18 @@ pub fn refusal(made: [Move], source: Text?, next: Move) -> Refusal? {
 // The most that one report may move, whether or not it lists them.
 pub const most_wafers = 1000
 
-pub type LotRefusal = empty_lot | lot_too_large | by_a_wafer(Refusal)
+// Why a whole-lot report is refused. It gets the first of these that applies.
+pub type LotRefusal =
+  | already_made  // A move that was made by an earlier copy of the report still stands.
+  | empty_lot
+  | lot_too_large
+  | by_a_wafer(Refusal)
 
 // Like `refusal`, for all the wafers that `lot` had at the time of `next`. Each has one list of
-// moves.
+// moves. Those can't show an earlier copy of the report, which may have taken other wafers, so the
+// caller has to look for one first.
 pub fn lot_refusal(histories: [List<Move>], lot: Text, next: Move) -> LotRefusal? {
+  claim result is not some(:already_made)
   claim (result is some(:empty_lot)) == (histories.size == 0)
   claim (result is some(:lot_too_large)) == (histories.size > 1000)
   claim (result is some(:by_a_wafer(:moved_later)))

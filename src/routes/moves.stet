@@ -25,10 +25,23 @@ type Wafers<N: Key + Copy> = List<N>
 data Arrival is Json { at: Moment, lot: NewName, wafers: Wafers<NewName> }
 
 fn record_arrival(recorder: Recorder, edit tx: Tx, arrival: Arrival) {
-  moving.move_wafers(recorder, edit tx, arrival.wafers, none, Move {
-    at: arrival.at,
-    lot: arrival.lot,
-  })
+  move = Move { at: arrival.at, lot: arrival.lot }
+  moving.move_wafers(recorder, edit tx, arrival.wafers, none, move)
+}
+
+// Which of a lot's wafers a move or a departure takes.
+type Selection = listed(Wafers<Name>) | whole_lot
+
+// A request says that by sending just one of two fields. Each form declares them itself, since
+// sharing them in a format.Flat changes which field is named when a body has several faults.
+fn Selection.of(listed: Wafers<Name>?, is_whole_lot: Bool) -> Selection {
+  match (listed, is_whole_lot) {
+    (some(wafers), false) => :listed(wafers)
+    (none, true) => :whole_lot
+    (none, false) => fail error.with_field(error.bad_request("is needed"), "wafers")
+    (some(_), true) =>
+      fail error.with_field(error.bad_request("can't be sent with whole_lot"), "wafers")
+  }
 }
 
 // It's a split if `to` is a new lot, and a regrouping if that has wafers already.
@@ -43,49 +56,41 @@ data Transfer {
 Transfer is Json { null_is_none = false }
 
 fn record_move(recorder: Recorder, edit tx: Tx, transfer: Transfer) -> http.Response {
-  check_one_of(transfer.wafers, transfer.whole_lot)
+  selection = Selection.of(transfer.wafers, transfer.whole_lot)
   if transfer.to == transfer.from {
     fail error.with_field(error.bad_request("must be another lot", code: "same_lot"), "to")
   }
 
-  move = Move { at: transfer.at, lot: transfer.to }
-  leave_lot(recorder, edit tx, transfer.wafers, transfer.from, move)
+  leave_lot(recorder, edit tx, selection, transfer.from, Move { at: transfer.at, lot: transfer.to })
 }
 
 data Departure { at: Moment, lot: Name, wafers: Wafers<Name>? = none, whole_lot: Bool = false }
 Departure is Json { null_is_none = false }
 
 fn record_departure(recorder: Recorder, edit tx: Tx, departure: Departure) -> http.Response {
-  check_one_of(departure.wafers, departure.whole_lot)
-  move = Move { at: departure.at, lot: none }
-  leave_lot(recorder, edit tx, departure.wafers, departure.lot, move)
+  selection = Selection.of(departure.wafers, departure.whole_lot)
+  leave_lot(recorder, edit tx, selection, departure.lot, Move { at: departure.at, lot: none })
 }
 
-fn check_one_of(listed: Wafers<Name>?, is_whole_lot: Bool) {
-  if listed is none and not is_whole_lot {
-    fail error.with_field(error.bad_request("is needed"), "wafers")
-  }
-
-  if listed is not none and is_whole_lot {
-    fail error.with_field(error.bad_request("can't be sent with whole_lot"), "wafers")
-  }
-}
-
-// With no list, it takes the whole lot.
 fn leave_lot(
   recorder: Recorder,
   edit tx: Tx,
-  listed: Wafers<Name>?,
+  selection: Selection,
   lot: Text,
   move: Move,
 ) -> http.Response {
-  if listed is some(wafers) {
-    moving.move_wafers(recorder, edit tx, wafers, lot, move)
-    return http.empty(204)
-  }
+  match selection {
+    :listed(wafers) => {
+      moving.move_wafers(recorder, edit tx, wafers, lot, move)
+      http.empty(204)
+    }
+    :whole_lot => {
+      taken = moving.move_whole_lot(recorder, edit tx, lot, move)
 
-  // A retry with the same key has no other way to learn which wafers were taken.
-  http.json(200, json.encode(moving.move_whole_lot(recorder, edit tx, lot, move))).any_repeat()
+      // A retry with the same key has no other way to learn which wafers were taken.
+      http.json(200, json.encode(taken)).any_repeat()
+    }
+  }
 }
 
 // `to` is the lot that the wafer joined, and is left out for a departure. Two moves in a row never

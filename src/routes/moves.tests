@@ -283,6 +283,7 @@ test "a report has either a list of wafers or whole_lot, and an arrival always h
       (`,"whole_lot":false}`, "wafers"),
       (`,"whole_lot":"true"}`, "whole_lot"),
       (`,"wafers":["a1"],"whole_lot":null}`, "whole_lot"),
+      (`,"whole_lot":null,"unknown":1}`, "whole_lot"),
     ] {
       expect outcome(admin().post(path, start + rest)) == "400 - {field}"
     }

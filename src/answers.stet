@@ -1,11 +1,11 @@
 // Turns the records that were loaded into the answer to GET /suspects. It uses no database.
 import json { Json }
 import ./core/evidence { Wafer }
+import ./core/factories { Factory, Records }
 import ./core/handling { Equipment, HandlingLog, Kind }
 import ./core/ranking { Suspect }
 import ./core/suggestions { Shortlist, Suggestion }
-import ./core/tally { Counts, Factory, Tally }
-import ./records { Records }
+import ./core/tally { Counts, Tally }
 
 // What the period's own handling says.
 pub data Analysis { overall: Counts, ranked: List<Suspect>, shortlist: Shortlist? }
@@ -16,7 +16,7 @@ pub fn analyze(loaded: Records) -> Analysis {
   }
 
   factory = loaded.to_factory()
-  found = factory.tally()
+  found = Tally.of(factory)
   ranked = ranking.rank(found)
   Analysis { overall: found.overall, shortlist: Shortlist.of(factory, ranked), ranked }
 }

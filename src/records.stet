@@ -1,31 +1,17 @@
 // Reads all that an analysis needs from the database.
-part proofs/records
 
 import error
 import sql { Row }
 import server/db { Tx }
 import ./access
-import ./core/evidence { Wafer }
-import ./core/findings { Inspection }
-import ./core/handling { Equipment, Handling, HandlingLog }
-import ./core/lineage { Move, Moves }
-import ./core/tally { Factory }
+import ./core/factories { InspectionRow, MoveRow, Records }
+import ./core/handling { Equipment, Handling }
+import ./core/lineage { Moves }
 
 // It includes `from`, and not `to`. An end that's none is open.
 pub data Period { from: Moment?, to: Moment? }
 
 pub fn Period.is_all_time(self) -> Bool { @from is none and @to is none }
-
-data MoveRow is Row { wafer: Text, move: Move }
-data InspectionRow is Row { wafer: Text, inspection: Inspection }
-
-fn MoveRow.wafer_name(self) -> Str { @wafer }
-
-pub type Records {
-  handlings: List<Handling>,
-  moves: List<MoveRow>,
-  inspections: List<InspectionRow>,
-}
 
 // Reads the period's handling, and the whole history of each wafer that was in one of those lots
 // during the period. An inspection often comes long after the handling that it speaks of.
@@ -116,32 +102,6 @@ fn check_size(rows: Int, most_rows: Size) {
   }
 }
 
-pub fn Records.to_factory(self) -> Factory {
-  claim @describe(result)
-
-  var inspections = Map<Text, List<Inspection>>()
-  for index, row in @inspections {
-    invariant every name: Text {
-      (inspections.get(name) else []) == inspections_of(@inspections[..index], name)
-    }
-
-    inspections.get_or_insert(row.wafer, []).push(row.inspection)
-  }
-
-  runs = @moves.chunks_by(MoveRow.wafer_name)
-  prove identical(runs, runs_of(@moves))
-  wafers = runs.map(rows => Wafer {
-    name: rows[0].wafer,
-    // allow(slow-guard): The database keeps this order, and one more pass is cheap.
-    moves: rows.map(row => row.move),
-    inspections: inspections.get(rows[0].wafer) else [],
-  })
-
-  factory = Factory { wafers, log: HandlingLog.of(@handlings) }
-  proof runs_make_whole_wafers(@moves, factory.wafers)
-  factory
-}
-
 // Reads the handling that a wafer with these moves inherited. It goes stay by stay, since there's
 // no limit to how much a lot has at other times.
 pub fn inherited(edit tx: Tx, moves: Moves) -> List<Handling> {
@@ -209,27 +169,4 @@ pub fn lot_sizes(edit tx: Tx, lots: [Str]) -> Map<Text, Int> {
     group by wanted.lot
     """)
   Map.of(rows, row => (row.lot, row.size))
-}
-
-// ## For claims
-
-// The factory has every record, and no others. Each wafer has its own, in the order that they came.
-pub spec fn Records.describe(self, factory: Factory) -> Bool {
-  (every record: Handling { factory.log.has(record) == @handlings.has(record) })
-    and (every row in @moves {
-      any wafer in factory.wafers { wafer.name == row.wafer }
-    })
-    and every wafer in factory.wafers {
-      not wafer.moves.is_empty()
-        and wafer.moves == moves_of(@moves, wafer.name)
-        and wafer.inspections == inspections_of(@inspections, wafer.name)
-    }
-}
-
-spec fn moves_of(rows: [MoveRow], wafer: Str) -> [Move] {
-  rows.filter(row => row.wafer == wafer).map(row => row.move)
-}
-
-spec fn inspections_of(rows: [InspectionRow], wafer: Str) -> [Inspection] {
-  rows.filter(row => row.wafer == wafer).map(row => row.inspection)
 }

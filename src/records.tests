@@ -3,8 +3,8 @@ import keys { KeyChecks }
 import server/db
 import server/scenarios
 import server/test_db
-import ./core/handling { Kind }
-import ./core/lineage { Moves }
+import ./core/handling { HandlingLog, Kind }
+import ./core/lineage { Move }
 import ./scenes { admin, arrive, handle, hour, inspect, moment, move, with_server }
 import ./storage/moves { wafers_in }
 

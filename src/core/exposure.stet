@@ -1,10 +1,12 @@
 // What became of the wafers that one carrier or station touched.
 import json { Json }
+import ./daily { Day }
 import ./evidence { Standing, Wafer }
+import ./factories { Factory }
 import ./findings
 import ./handling { Equipment, Handling, HandlingLog }
 import ./lineage { Place }
-import ./tally { Day, Factory, Tally }
+import ./tally { Tally }
 
 pub data Totals is Json { touched: Int = 0, damaged: Int = 0, cleared: Int = 0, at_risk: Int = 0 }
 
@@ -87,7 +89,7 @@ pub fn Exposure.of(factory: Factory, equipment: Equipment) -> Exposure {
     }
   }
 
-  Exposure { totals, hold, recall, damaged, days: factory.days(equipment) }
+  Exposure { totals, hold, recall, damaged, days: daily.days_of(factory, equipment) }
 }
 
 fn place_of(touched: Wafer) -> Place {
@@ -238,7 +240,7 @@ pub spec fn Exposure.is_of(self, factory: Factory, equipment: Equipment) -> Bool
     and is_recall_in_order(@recall)
     and are_all_damaged(@damaged, wafers, log, equipment)
     and @damaged.sorted((a, b) => a.found < b.found or (a.found == b.found and a.wafer < b.wafer))
-    and tally.are_days_of(@days, factory, equipment)
+    and daily.are_days_of(@days, factory, equipment)
 }
 
 spec fn Exposure.times_named(self, name: Text) -> Int {

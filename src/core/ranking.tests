@@ -2,7 +2,7 @@ import ./findings { Inspection }
 import ./samples { clean, factory, scratched }
 
 fn ranked(samples: [(Str, Str, List<Inspection>)]) -> Text {
-  found = factory(samples).tally()
+  found = Tally.of(factory(samples))
   rank(found).map(each => "{each.equipment.name}={each.score(found.overall)}").join(" ")
 }
 

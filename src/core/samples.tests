@@ -1,9 +1,9 @@
 // Builds small factories for the core's tests, with times in seconds.
 import ./evidence { Wafer }
+import ./factories { Factory }
 import ./findings { Inspection }
 import ./handling { Equipment, Handling, HandlingLog }
 import ./lineage { Move }
-import ./tally { Factory }
 
 pub fn station(name: Str) -> Equipment { Equipment { kind: :station, name } }
 

@@ -2,9 +2,9 @@
 part proofs/suggestions
 
 import ./evidence { Verdict, Wafer }
+import ./factories { Factory }
 import ./handling { Equipment, HandlingLog }
 import ./ranking { Suspect }
-import ./tally { Factory }
 
 // The wafer is now in `lot`. It passed through `tests`, and not the other of the top two.
 // `rival_points` says how readily a scratch on it could be put down to some third suspect instead.

@@ -1,10 +1,11 @@
 import ./findings { Inspection }
 import ./samples { clean, factory, scratched }
+import ./tally { Tally }
 
 // A and B tie at the top, R is a weaker suspect, and N is no suspect at all.
 fn suggested(others: List<(Str, Str, List<Inspection>)>, met_both: List<Text> = []) -> Text {
   whole = factory(others + [("d1", "ABR", [scratched(9)]), ("d2", "AB", [scratched(9)])])
-  shortlist = Shortlist.of(whole, ranking.rank(whole.tally())) else panic("A and B are suspects")
+  shortlist = Shortlist.of(whole, ranking.rank(Tally.of(whole))) else panic("A and B are suspects")
   shortlist.suggest(Set.of(met_both)).map(each => "{each.wafer}:{each.tests.name}").join(" ")
 }
 
@@ -29,5 +30,5 @@ test "a wafer that met the other suspect outside the period doesn't use up a tur
 
 test "nothing is suggested unless there are two suspects" {
   whole = factory([("d", "A", [scratched(9)]), ("u", "A", [])])
-  expect Shortlist.of(whole, ranking.rank(whole.tally())) is none
+  expect Shortlist.of(whole, ranking.rank(Tally.of(whole))) is none
 }

@@ -1,11 +1,9 @@
 // Counts the wafers that each carrier and station touched.
 import json { Json }
 import ./evidence { Verdict, Wafer }
+import ./factories { Factory }
 import ./findings
 import ./handling { Equipment, Handling, HandlingLog }
-
-pub data Factory { wafers: List<Wafer>, log: HandlingLog }
-  where Set.of(wafers.map(wafer => wafer.name)).size == wafers.size
 
 // The implicated wafers are among the damaged ones.
 pub data Counts is Json {
@@ -32,12 +30,12 @@ fn Counts.add(edit self, verdict: Verdict) {
 // `overall` counts each wafer that anything touched, once.
 pub data Tally { overall: Counts, by_equipment: Map<Equipment, Counts> }
 
-pub fn Factory.tally(self) -> Tally {
-  claim result.is_of(self)
+pub fn Tally.of(factory: Factory) -> Tally {
+  claim result.is_of(factory)
 
   // The suspects that the totals go by are the ones that are ranked.
   claim every equipment: Equipment {
-    @is_suspect(equipment) == (counts_in(result.by_equipment, equipment).implicated > 0)
+    is_suspect(equipment, factory) == (counts_in(result.by_equipment, equipment).implicated > 0)
   }
 
   // No suspect has more than its whole share of the implicated wafers, or of the clean ones.
@@ -46,26 +44,32 @@ pub fn Factory.tally(self) -> Tally {
   }
 
   // A look that came before all of a wafer's suspects never adds it to the clean total.
-  claim result.overall.clean <= @wafers.count(wafer => @may_count_as_clean(wafer))
+  claim result.overall.clean <= factory.wafers.count(wafer => may_count_as_clean(wafer, factory))
 
-  suspects = @suspects()
+  suspects = suspects_in(factory)
   var overall = Counts {}, by_equipment = Map<Equipment, Counts>()
-  for index, wafer in @wafers {
+  for index, wafer in factory.wafers {
     invariant every equipment: Equipment {
-      are_counts_of(counts_in(by_equipment, equipment), equipment, @wafers[..index], @log)
+      are_counts_of(
+        counts_in(by_equipment, equipment),
+        equipment,
+        factory.wafers[..index],
+        factory.log,
+      )
     }
 
-    invariant are_totals_of(overall, @wafers[..index], self)
-    invariant overall.clean <= @wafers[..index].count(each => @may_count_as_clean(each))
+    invariant are_totals_of(overall, factory.wafers[..index], factory)
+    invariant overall.clean
+      <= factory.wafers[..index].count(each => may_count_as_clean(each, factory))
     invariant every equipment: Equipment {
       counts = counts_in(by_equipment, equipment)
       if suspects.has(equipment) { counts.are_within(overall) } else { counts.implicated == 0 }
     }
 
-    verdicts = wafer.verdicts(@log)
+    verdicts = wafer.verdicts(factory.log)
     add_each(edit by_equipment, verdicts)
     telling = most_telling(verdicts, suspects)
-    prove telling == wafer.overall_verdict(@wafers, @log)
+    prove telling == wafer.overall_verdict(factory.wafers, factory.log)
     if telling is some(verdict) { overall.add(verdict) }
   }
 
@@ -73,13 +77,13 @@ pub fn Factory.tally(self) -> Tally {
 }
 
 // The equipment that may have scratched a wafer.
-fn Factory.suspects(self) -> Set<Equipment> {
-  claim every equipment: Equipment { result.has(equipment) == @is_suspect(equipment) }
+fn suspects_in(factory: Factory) -> Set<Equipment> {
+  claim every equipment: Equipment { result.has(equipment) == is_suspect(equipment, factory) }
 
   var found = Set<Equipment>()
-  for wafer in @wafers {
+  for wafer in factory.wafers {
     if not wafer.inspections.any(each => each.result == :scratched) { continue }
-    for equipment, verdict in wafer.verdicts(@log) {
+    for equipment, verdict in wafer.verdicts(factory.log) {
       if verdict == :implicated { found.add(equipment) }
     }
   }
@@ -87,30 +91,8 @@ fn Factory.suspects(self) -> Set<Equipment> {
   found
 }
 
-// `day` is the first moment of a UTC day.
-pub data Day is Json { day: Moment, wafers: Counts }
-
-// Counts one piece of equipment's wafers for each day that it touched any, earliest first.
-pub fn Factory.days(self, equipment: Equipment) -> List<Day> {
-  claim are_days_of(result, self, equipment)
-
-  var by_day = Map<Moment, Counts>()
-  for index, wafer in @wafers {
-    invariant every day: Moment {
-      are_counts_on(counts_in(by_day, day), day, equipment, @wafers[..index], @log)
-    }
-
-    invariant every _, counts in by_day { counts.touched > 0 }
-
-    add_each(edit by_day, wafer.daily_verdicts(@log, equipment))
-  }
-
-  var days = by_day.map((day, wafers) => Day { day, wafers })
-  days.sort_by(each => each.day)
-  days
-}
-
-fn add_each<K: Key + Copy + Owned>(edit counts: Map<K, Counts>, verdicts: Map<K, Verdict>) {
+// Counts one wafer under each key that it has a verdict for.
+pub fn add_each<K: Key + Copy + Owned>(edit counts: Map<K, Counts>, verdicts: Map<K, Verdict>) {
   claim every key: K {
     grew_by(counts_in(old counts, key), counts_in(counts, key), verdicts.get(key))
   }
@@ -147,24 +129,24 @@ pub spec fn Tally.is_of(self, factory: Factory) -> Bool {
   }
 }
 
-spec fn Factory.is_suspect(self, equipment: Equipment) -> Bool {
-  evidence.is_suspect(equipment, @wafers, @log)
+spec fn is_suspect(equipment: Equipment, factory: Factory) -> Bool {
+  evidence.is_suspect(equipment, factory.wafers, factory.log)
 }
 
-spec fn Factory.may_count_as_clean(self, wafer: Wafer) -> Bool {
-  (any record: Handling { wafer.inherits(@log, record) })
+spec fn may_count_as_clean(wafer: Wafer, factory: Factory) -> Bool {
+  (any record: Handling { wafer.inherits(factory.log, record) })
     and not findings.is_scratched(wafer.inspections)
     and not wafer.inspections.is_empty()
-    and not @was_only_seen_before_suspects(wafer)
+    and not was_only_seen_before_suspects(wafer, factory)
 }
 
 // Suspects touched the wafer, and it was only inspected before the first of them had it.
-spec fn Factory.was_only_seen_before_suspects(self, wafer: Wafer) -> Bool {
+spec fn was_only_seen_before_suspects(wafer: Wafer, factory: Factory) -> Bool {
   (any record: Handling {
-    wafer.inherits(@log, record) and @is_suspect(record.equipment)
+    wafer.inherits(factory.log, record) and is_suspect(record.equipment, factory)
   })
     and every record: Handling {
-      if wafer.inherits(@log, record) and @is_suspect(record.equipment) {
+      if wafer.inherits(factory.log, record) and is_suspect(record.equipment, factory) {
         every seen in wafer.inspections { seen.at < record.at }
       }
     }
@@ -210,34 +192,4 @@ pub spec fn are_totals_of(counts: Counts, wafers: [Wafer], factory: Factory) -> 
     and counts.clean == wafers.count(wafer => wafer.overall_verdict(all, log) is some(:clean))
     and counts.uninspected
       == wafers.count(wafer => wafer.overall_verdict(all, log) is some(:uninspected))
-}
-
-// Each day on which the equipment touched a wafer is there once, with its own counts, in order.
-pub spec fn are_days_of(days: [Day], factory: Factory, equipment: Equipment) -> Bool {
-  (every each in days {
-    each.wafers.touched > 0
-      and are_counts_on(each.wafers, each.day, equipment, factory.wafers, factory.log)
-  })
-    and (every day: Moment {
-      factory.wafers.count(wafer => wafer.verdict_on(factory.log, equipment, day) is not none) == 0
-        or any each in days { each.day == day }
-    })
-    and days.all_distinct(each => each.day)
-    and days.sorted((a, b) => a.day < b.day)
-}
-
-spec fn are_counts_on(
-  counts: Counts,
-  day: Moment,
-  equipment: Equipment,
-  wafers: [Wafer],
-  log: HandlingLog,
-) -> Bool {
-  counts.touched == wafers.count(wafer => wafer.verdict_on(log, equipment, day) is not none)
-    and counts.touched == counts.damaged + counts.clean + counts.uninspected
-    and counts.implicated
-      == wafers.count(wafer => wafer.verdict_on(log, equipment, day) is some(:implicated))
-    and counts.clean == wafers.count(wafer => wafer.verdict_on(log, equipment, day) is some(:clean))
-    and counts.uninspected
-      == wafers.count(wafer => wafer.verdict_on(log, equipment, day) is some(:uninspected))
 }

@@ -4,11 +4,12 @@ import json { Json }
 import server/db { Tx }
 import server/http { SignedIn }
 import server/verbs { Verbs }
+import /src/core/daily { Day }
 import /src/core/exposure { Damage, Exposure, Recall, Totals }
+import /src/core/factories { Factory, Records }
 import /src/core/handling { Equipment, Kind }
 import /src/core/names { Name }
-import /src/core/tally { Day, Factory }
-import /src/records { Records }
+import /src/records
 import ./analyses
 import ./queries { Strict }
 

@@ -1,5 +1,5 @@
 // Why cutting the moves into runs gives each wafer all of its own.
-part of records
+part of factories
 
 spec fn runs_of(rows: [MoveRow]) -> List<List<MoveRow>> { rows.chunks_by(MoveRow.wafer_name) }
 

@@ -3,7 +3,7 @@ import error
 import semaphore
 import tasks
 import server/http
-import /src/records { Period }
+import /src/storage/periods { Period }
 
 // An analysis works in memory, so this bounds the rows that it reads from each table.
 pub const most_rows = 1_000_000

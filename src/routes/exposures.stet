@@ -9,7 +9,7 @@ import /src/core/exposure { Damage, Exposure, Recall, Totals }
 import /src/core/factories { Factory, Records }
 import /src/core/handling { Equipment, Kind }
 import /src/core/names { Name }
-import /src/records
+import /src/storage/exposures as storage
 import ./analyses
 import ./queries { Strict }
 
@@ -32,22 +32,22 @@ data Answer is Json {
 
 fn show_exposure(_: SignedIn<Text>, request: http.Request, query: Strict<Question>) -> Answer {
   // It only loads for equipment that's known, and for the equipment and period in the question.
-  claim before records.load_touched(_, wanted, asked, _) {
+  claim before storage.load(_, wanted, asked, _) {
     query.fields.is_about(wanted)
       and asked.from == query.fields.from
       and asked.to == query.fields.to
-      and records.has_any_handling(equipment: wanted) returned true
+      and storage.has_any_handling(equipment: wanted) returned true
   }
 
   // The reply is all of the exposure for what was loaded, with the sizes that the database counted.
   claim before assess(given, wanted) {
     query.fields.is_about(wanted)
-      and any records.load_touched(_, _, _, _) returned loaded { identical(given, loaded) }
+      and any storage.load(_, _, _, _) returned loaded { identical(given, loaded) }
   }
 
   claim before answer(found, sizes) {
     (any assess(_, _) returned assessed { identical(found, assessed) })
-      and any records.lot_sizes(_, _) returned counted { identical(sizes, counted) }
+      and any storage.lot_sizes(_, _) returned counted { identical(sizes, counted) }
   }
 
   claim if succeeds {
@@ -63,10 +63,10 @@ fn show_exposure(_: SignedIn<Text>, request: http.Request, query: Strict<Questio
     var sizes = Map<Text, Int>()
     found = db.long_snapshot(edit sizes, (tx, counted) => {
       // A mistyped name mustn't pass for an all-clear.
-      if not records.has_any_handling(edit tx, equipment) { fail error.not_found() }
-      loaded = records.load_touched(edit tx, equipment, period, analyses.most_rows)
+      if not storage.has_any_handling(edit tx, equipment) { fail error.not_found() }
+      loaded = storage.load(edit tx, equipment, period, analyses.most_rows)
       assessed = request.compute(() => assess(loaded, equipment))
-      counted = records.lot_sizes(edit tx, assessed.hold.map(each => each.lot[..]))
+      counted = storage.lot_sizes(edit tx, assessed.hold.map(each => each.lot[..]))
       assessed
     })
 

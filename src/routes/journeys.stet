@@ -4,12 +4,11 @@ import json { Json }
 import server/db { Tx }
 import server/http { SignedIn }
 import server/verbs { Verbs }
-import /src/access
 import /src/core/findings { Inspection }
 import /src/core/handling { Handling, HandlingLog, Kind }
-import /src/core/lineage { Move, Moves, Stay }
+import /src/core/lineage { Stay }
 import /src/core/names { Name }
-import /src/records
+import /src/storage/journeys as storage
 import ./queries { Strict }
 
 pub fn add_routes(edit router: http.Router<Text>) {
@@ -33,19 +32,15 @@ data Journey is Json {
 
 fn show_journey(_: SignedIn<Text>, edit tx: Tx, query: Strict<OfWafer>) -> Journey {
   wafer = query.fields.wafer
-
-  // allow(slow-guard): The database keeps this order, and one more pass over a few moves is cheap.
-  moves: Moves = tx.all<Move>("select * from {access.moves()} where wafer = {wafer} order by step")
+  moves = storage.moves_of(edit tx, wafer)
   if moves.is_empty() { fail error.not_found() }
-  log = HandlingLog.of(records.inherited(edit tx, moves))
+  log = HandlingLog.of(storage.inherited(edit tx, moves))
 
   Journey {
     wafer,
     stays: lineage.stays(moves),
     handlings: log.journey(moves).map(record => step_of(record)),
-    inspections: tx.all<Inspection>(
-      "select * from {access.inspections()} where wafer = {wafer} order by at, result"
-    ),
+    inspections: storage.inspections_of(edit tx, wafer),
   }
 }
 

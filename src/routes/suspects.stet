@@ -5,7 +5,7 @@ import server/verbs { Verbs }
 import /src/answers { Answer, Limit, analyze, answer }
 import /src/core/handling { Equipment }
 import /src/core/suggestions { Shortlist }
-import /src/records
+import /src/storage/suspects as storage
 import ./analyses
 import ./queries { Strict }
 
@@ -19,12 +19,12 @@ data Question is http.Query { from: Moment? = none, to: Moment? = none, limit: L
 fn show_suspects(_: SignedIn<Text>, request: http.Request, query: Strict<Question>) -> Answer {
   // The reply is the answer for the analysis of what was loaded, for the period that was asked
   // about.
-  claim before records.load(_, asked, _) {
+  claim before storage.load(_, asked, _) {
     asked.from == query.fields.from and asked.to == query.fields.to
   }
 
   claim before analyze(given) {
-    any records.load(_, _, _) returned loaded { identical(given, loaded) }
+    any storage.load(_, _, _) returned loaded { identical(given, loaded) }
   }
 
   claim before answer(analysis, _, limit) {
@@ -53,7 +53,7 @@ fn show_suspects(_: SignedIn<Text>, request: http.Request, query: Strict<Questio
     // worked out. An ordinary one only allows 3 s between reads.
     var met_both = Set<Text>()
     analysis = db.long_snapshot(edit met_both, (tx, found) => {
-      loaded = records.load(edit tx, period, analyses.most_rows)
+      loaded = storage.load(edit tx, period, analyses.most_rows)
       analyzed = request.compute(() => analyze(loaded))
       if not period.is_all_time() and analyzed.shortlist is some(shortlist) {
         found = that_met_both(edit tx, shortlist)
@@ -69,22 +69,22 @@ fn show_suspects(_: SignedIn<Text>, request: http.Request, query: Strict<Questio
 // Each candidate met the suspect that it tests, so only the other has to be looked for.
 fn that_met_both(edit tx: Tx, shortlist: Shortlist) -> Set<Text> {
   // Each suspect is looked for in the journeys of the wafers that would test the other.
-  claim before records.that_ever_met(_, other, wafers) { are_to_look_up(wafers, other, shortlist) }
-  claim if succeeds { records.that_ever_met(equipment: shortlist.first) returned _ }
+  claim before storage.that_ever_met(_, other, wafers) { are_to_look_up(wafers, other, shortlist) }
+  claim if succeeds { storage.that_ever_met(equipment: shortlist.first) returned _ }
   claim if succeeds {
-    records.that_ever_met(equipment: shortlist.second) returned _
+    storage.that_ever_met(equipment: shortlist.second) returned _
   }
 
   // It returns all that those lookups find, and no others.
   claim if succeeds {
-    every records.that_ever_met(_, _, _) returned met {
+    every storage.that_ever_met(_, _, _) returned met {
       every wafer in met { result.has(wafer) }
     }
   }
 
   claim if succeeds {
     every wafer in result {
-      any records.that_ever_met(_, _, _) returned met { met.has(wafer) }
+      any storage.that_ever_met(_, _, _) returned met { met.has(wafer) }
     }
   }
 
@@ -92,7 +92,7 @@ fn that_met_both(edit tx: Tx, shortlist: Shortlist) -> Set<Text> {
   for other in [shortlist.first, shortlist.second] {
     wafers =
       shortlist.candidates.filter_map(each => if each.tests != other { each.wafer } else { none })
-    found.extend(records.that_ever_met(edit tx, other, wafers))
+    found.extend(storage.that_ever_met(edit tx, other, wafers))
   }
 
   found

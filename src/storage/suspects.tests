@@ -1,83 +1,17 @@
+import error
 import json
 import keys { KeyChecks }
-import server/db
 import server/scenarios
 import server/test_db
-import ./core/handling { HandlingLog, Kind }
-import ./core/lineage { Move }
-import ./scenes { admin, arrive, handle, hour, inspect, moment, move, with_server }
-import ./storage/moves { wafers_in }
+import /src/core/handling { HandlingLog }
+import /src/scenes { admin, arrive, handle, hour, inspect, moment, move, with_server }
+import ./histories { History, all_handling, report_handling, save_all_histories, to_moves }
 
 with scenarios
 with Keys, KeyChecks = scenes.test_keys()
 with db.Pool = db.new_pool(), db.Db = test_db.of_scene()
 
 // ## Looking through whole journeys
-
-type History = List<(Int, Text?)>
-
-// Every way to make one to four moves in hours 1 to 3, among lots A and B and the world outside.
-fn all_histories() -> List<History> {
-  places: List<Text?> = ["A", "B", none]
-  var all = List<History>(), longest: List<History> = [[]]
-  for _ in 0..4 {
-    var longer = List<History>()
-    for history in longest {
-      (since, lot) = history.last() else (1, none)
-      for at in since..=3 {
-        for place in places.filter(place => place != lot) { longer.push(history + [(at, place)]) }
-      }
-    }
-
-    all.extend(longer)
-    longest = longer
-  }
-
-  all
-}
-
-fn to_moves(history: History) -> Moves { history.map(((at, lot)) => Move { at: moment(at), lot }) }
-
-// Gives each history a wafer, and returns them by its name. It writes the rows itself, since a
-// database may hold repeated moves that the routes would refuse.
-fn save_all_histories() -> Map<Text, History> {
-  var histories = Map<Text, History>()
-  for number, history in all_histories() {
-    wafer = "w{number}"
-    histories[wafer] = history
-    for index, (at, lot) in history {
-      expect db.execute("insert into move values ({wafer}, {index + 1}, {moment(at)}, {lot})") == 1
-    }
-  }
-
-  histories
-}
-
-// There's a piece of equipment for every way to handle A and B in hours 0 to 3. A station handles
-// them just when the carrier of the same name doesn't.
-fn all_handling() -> List<Handling> {
-  var records = List<Handling>()
-  for pattern in 0..128 {
-    for slot in 0..8 {
-      kind: Kind = if ((pattern >> slot) & 1) == 1 { :carrier } else { :station }
-      records.push(Handling {
-        lot: if slot < 4 { "A" } else { "B" },
-        at: moment(slot % 4),
-        equipment: Equipment { kind, name: "{pattern}" },
-      })
-    }
-  }
-
-  records
-}
-
-fn report_handling(records: [Handling]) {
-  report = records.map(each => {
-    scenes.handling_record("{each.at}", each.lot, each.equipment.kind.name, each.equipment.name)
-  })
-
-  expect scenes.post_batch("handlings", report).int_at("added") == records.size
-}
 
 test "the lookup in SQL agrees with the proved journey, for every small history" {
   set_time_limit(120s)
@@ -98,21 +32,6 @@ test "the lookup in SQL agrees with the proved journey, for every small history"
     for equipment in Set.of(records.map(each => each.equipment)) {
       found = db.snapshot(tx => that_ever_met(edit tx, equipment, wafers.map(each => each[..])))
       expect Set.of(found) == (met.get(equipment) else Set())
-    }
-  })
-}
-
-test "a journey reads just the handling that it shows, for every small history" {
-  set_time_limit(120s)
-  with_server(() => {
-    expect arrive(0, "A", "a") == "204" and arrive(0, "B", "b") == "204"
-    records = all_handling().filter(each => each.equipment.name == "0")
-    report_handling(records)
-    log = HandlingLog.of(records)
-    for history in all_histories() {
-      moves = to_moves(history)
-      expect db.snapshot(tx => inherited(edit tx, moves))
-        == log.journey(moves).map(record => copy record)
     }
   })
 }
@@ -244,93 +163,6 @@ test "times that are a microsecond apart stay apart" {
     for (query, names) in [("", "S1 S2"), ("from={times[2]}", "S2"), ("to={times[2]}", "S1")] {
       suspects = json.parse(admin().get("/suspects?{query}").body)
       expect suspects.at("suspects").items().map(each => each.at("name").text()).join(" ") == names
-    }
-  })
-}
-
-// ## One carrier or station's wafers
-
-test "equipment loads just its handling and the wafers that it touched, for every small history" {
-  set_time_limit(120s)
-  with_server(() => {
-    histories = save_all_histories()
-    inspect(5, "clean", histories.keys().join(" "))
-
-    // Between them, these handle a lot throughout, early, late, in the middle and with a gap.
-    records = all_handling().filter(each => ["0", "74", "101"].has(each.equipment.name))
-    report_handling(records)
-
-    ends: List<Int?> = [none, 1, 2, 3]
-    for equipment in Set.of(records.map(each => each.equipment)) {
-      for from in ends {
-        for to in ends.filter(to => (from else 0) < (to else 4)) {
-          period = Period { from: from.map(at => moment(at)), to: to.map(at => moment(at)) }
-          own = records.filter(each => {
-            each.equipment == equipment and moment(from else 0) <= each.at < moment(to else 4)
-          })
-
-          log = HandlingLog.of(own)
-          touched = histories.filter((_, history) => log.journey(to_moves(history)).size > 0)
-          loaded = db.snapshot(tx => load_touched(edit tx, equipment, period, 10_000))
-          expect Set.of(loaded.handlings) == Set.of(own)
-          expect loaded.inspections.map(row => row.wafer).sorted() == touched.keys().sorted()
-          expect loaded.to_factory().wafers.map(wafer => (wafer.name, wafer.moves.size)).sorted()
-            == touched.map((wafer, history) => (wafer, history.size)).sorted()
-        }
-      }
-    }
-  })
-}
-
-test "only equipment's own handling in the period, and its wafers' records, count toward its limit" {
-  with_server(() => {
-    expect arrive(0, "A", "w early") == "204" and move(3, "A", "B", "early") == "204"
-    expect arrive(4, "A", "late1 late2") == "204"
-    for at in [1, 3, 5] { handle(at, "A", "station", "ETCH") }
-    handle(3, "B", "carrier", "ETCH")
-    handle(3, "B", "station", "WASH")
-    inspect(6, "clean", "w early late1 late2")
-
-    etch = Equipment { kind: :station, name: "ETCH" }
-    period = Period { from: moment(2), to: moment(5) }
-    factory = db.snapshot(tx => load_touched(edit tx, etch, period, 1)).to_factory()
-    expect factory.wafers.map(wafer => wafer.name) == ["w"]
-
-    // One more of any of them is too many, even if the move or the inspection is much later.
-    match each("handlings", "moves", "inspections") {
-      "handlings" => handle(2, "B", "station", "ETCH")
-      "moves" => expect move(9, "A", "B", "w") == "204"
-      else => inspect(9, "clean", "w")
-    }
-
-    expect db.snapshot(tx => load_touched(edit tx, etch, period, 1)) fails error.Error {
-      status: 422,
-      ..,
-    }
-
-    expect db.snapshot(tx => load_touched(edit tx, etch, period, 2)).to_factory().wafers.size == 1
-  })
-}
-
-// ## A lot's wafers at one time
-
-test "a lot has just the wafers that would inherit its handling then, for every small history" {
-  set_time_limit(120s)
-  with_server(() => {
-    histories = save_all_histories()
-
-    equipment = Equipment { kind: :station, name: "ETCH" }
-    for lot in ["A", "B", "unknown"] {
-      for at in 0..5 {
-        log = HandlingLog.of([Handling { lot, at: moment(at), equipment }])
-        present = histories.filter((_, history) => log.journey(to_moves(history)).size > 0)
-        found = db.snapshot(tx => wafers_in(edit tx, lot, moment(at), 1000))
-        expect found.sorted() == present.keys().sorted()
-
-        // Wafers that had left, or hadn't joined yet, don't use up the limit.
-        few = db.snapshot(tx => wafers_in(edit tx, lot, moment(at), 3))
-        expect few.size == min(found.size, 3) and few.all(wafer => present.has(wafer))
-      }
     }
   })
 }

@@ -3,6 +3,7 @@ import sql { Row }
 import server/db { Tx }
 import /src/access { Recorder }
 import /src/core/lineage { Move }
+import ./stays
 
 // A wafer's moves are numbered from 1. If a whole-lot report made this one, `taken_lot` is the lot
 // that it took.
@@ -16,10 +17,7 @@ pub type Recent = Map<Text, List<SavedMove>>
 // that it made at that very moment, and the one before those.
 pub fn recent_moves(edit tx: Tx, wafers: [Text], at: Moment) -> Recent {
   rows = tx.all<SavedMove>("""
-    select wafer, step, at, lot, whole_lot
-    from (
-      select *, lead(at) over (partition by wafer order by step) as until
-      from {access.moves()} where wafer = any({wafers})) stay
+    select wafer, step, at, lot, whole_lot from {stays.of_wafers(wafers)} stay
     where until is null or until = {at} order by wafer, step
     """)
   rows.group_by(row => row.wafer)
@@ -27,13 +25,8 @@ pub fn recent_moves(edit tx: Tx, wafers: [Text], at: Moment) -> Recent {
 
 // Returns up to `limit` of the wafers that were in the lot at that time, in no particular order.
 pub fn wafers_in(edit tx: Tx, lot: Str, at: Moment, limit: Size) -> List<Text> {
-  tx.all<Text>("""
-    select wafer from {access.moves()}
-    where move.lot = {lot} and move.at <= {at} and not exists (
-      select 1 from {access.moves()} next
-      where next.wafer = move.wafer and next.step = move.step + 1 and next.at <= {at})
-    limit {limit}
-    """)
+  joined = access.moves().where("move.lot = {lot}")
+  tx.all<Text>("select wafer from {stays.covering(joined, at)} limit {limit}")
 }
 
 // Whether any move stands that was made by a whole-lot report with these lots and this time.

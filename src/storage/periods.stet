@@ -5,6 +5,7 @@ import server/db { Tx }
 import /src/access
 import /src/core/factories { InspectionRow, MoveRow, Records }
 import /src/core/handling { Handling }
+import ./stays
 
 // It includes `from`, and not `to`. An end that's none is open.
 pub data Period { from: Moment?, to: Moment? }
@@ -24,14 +25,8 @@ internal fn joins_during(
   period: Period,
   handled: sql.Rows<access.Handlings>,
 ) -> sql.Rows<access.Moves> {
-  var joined = access.moves().where("""
-    move.lot in (select handling.lot from {handled}) and not exists (
-      select 1 from {access.moves()} next
-      where next.wafer = move.wafer and next.step = move.step + 1
-        and next.at <= greatest(move.at, {period.from}))
-    """)
-  if period.to is some(to) { joined = joined.where("at < {to}") }
-  joined
+  joined = access.moves().where("move.lot in (select handling.lot from {handled})")
+  stays.overlapping(joined, period.from, period.to)
 }
 
 internal data Member is Row { wafer: Text }

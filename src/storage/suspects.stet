@@ -4,6 +4,7 @@ import /src/access
 import /src/core/factories { Records }
 import /src/core/handling { Equipment }
 import ./periods { Period, handling_in, joins_during, load_rows }
+import ./stays
 
 // Reads the period's handling, and each wafer that was in one of those lots during the period.
 pub fn load(edit tx: Tx, period: Period, most_rows: Size) -> Records {
@@ -21,13 +22,11 @@ pub fn that_ever_met(edit tx: Tx, equipment: Equipment, wafers: [Str]) -> List<T
   for batch in wafers.chunks(1000) {
     found.append(tx.all<Text>("""
       select distinct stay.wafer
-      from (
-        select wafer, lot, at as since, lead(at) over (partition by wafer order by step) as until
-        from {access.moves()} where wafer = any({batch})) stay
+      from {stays.of_wafers(batch)} stay
       cross join lateral (
         select * from {access.handlings()}
         where (handling.kind, handling.name, handling.lot, handling.at)
-          >= ({equipment.kind}, {equipment.name}, stay.lot, stay.since)
+          >= ({equipment.kind}, {equipment.name}, stay.lot, stay.at)
         order by handling.kind, handling.name, handling.lot, handling.at limit 1) next
       where stay.lot is not null
         and (next.kind, next.name, next.lot) = ({equipment.kind}, {equipment.name}, stay.lot)

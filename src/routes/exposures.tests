@@ -1,3 +1,4 @@
+import json
 import keys { KeyChecks }
 import tasks
 import server/scenarios { Reply, anonymous }

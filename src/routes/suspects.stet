@@ -2,7 +2,7 @@
 import server/db { Tx }
 import server/http { SignedIn }
 import server/verbs { Verbs }
-import /src/answers { Answer, Limit, analyze, answer }
+import /src/answers/suspects { Answer, Limit, analyze, answer }
 import /src/core/handling { Equipment }
 import /src/core/suggestions { Shortlist }
 import /src/storage/suspects as storage
@@ -62,6 +62,7 @@ fn show_suspects(_: SignedIn<Text>, request: http.Request, query: Strict<Questio
       analyzed
     })
 
+    // This sorts every wafer on the shortlist, which may be a million, and returns just a few.
     request.compute(() => answer(analysis, met_both, question.limit))
   })
 }

@@ -1,11 +1,11 @@
 // Turns the records that were loaded into the answer to GET /suspects. It uses no database.
 import json { Json }
-import ./core/evidence { Wafer }
-import ./core/factories { Factory, Records }
-import ./core/handling { Equipment, HandlingLog, Kind }
-import ./core/ranking { Suspect }
-import ./core/suggestions { Shortlist, Suggestion }
-import ./core/tally { Counts, Tally }
+import /src/core/evidence { Wafer }
+import /src/core/factories { Factory, Records }
+import /src/core/handling { Equipment, HandlingLog, Kind }
+import /src/core/ranking { Suspect }
+import /src/core/suggestions { Shortlist, Suggestion }
+import /src/core/tally { Counts, Tally }
 
 // What the period's own handling says.
 pub data Analysis { overall: Counts, ranked: List<Suspect>, shortlist: Shortlist? }

@@ -5,7 +5,7 @@ import ./lineage { Moves }
 
 pub data Wafer { name: Text, moves: Moves, inspections: List<Inspection> }
 
-// For a wafer, the first of these that holds of any equipment is the most telling.
+// What one wafer says about one carrier or station.
 pub type Verdict =
   | implicated         // The wafer is scratched, and this equipment may have done it.
   | damaged_elsewhere  // It's scratched, but that happened before or after this equipment had it.
@@ -125,7 +125,7 @@ pub spec fn Wafer.passed_through(self, log: HandlingLog, equipment: Equipment) -
   any record: Handling { @inherits(log, record) and record.equipment == equipment }
 }
 
-spec fn Wafer.implicates(self, log: HandlingLog, equipment: Equipment) -> Bool {
+pub spec fn Wafer.implicates(self, log: HandlingLog, equipment: Equipment) -> Bool {
   any record: Handling {
     @inherits(log, record)
       and record.equipment == equipment
@@ -133,7 +133,7 @@ spec fn Wafer.implicates(self, log: HandlingLog, equipment: Equipment) -> Bool {
   }
 }
 
-spec fn Wafer.vouches_for(self, log: HandlingLog, equipment: Equipment) -> Bool {
+pub spec fn Wafer.vouches_for(self, log: HandlingLog, equipment: Equipment) -> Bool {
   any record: Handling {
     @inherits(log, record)
       and record.equipment == equipment
@@ -146,31 +146,6 @@ pub spec fn Wafer.verdict(self, log: HandlingLog, equipment: Equipment) -> Verdi
   if @implicates(log, equipment) { return :implicated }
   if findings.is_scratched(@inspections) { return :damaged_elsewhere }
   if @vouches_for(log, equipment) { :clean } else { :uninspected }
-}
-
-pub spec fn is_suspect(equipment: Equipment, wafers: [Wafer], log: HandlingLog) -> Bool {
-  any wafer in wafers { wafer.implicates(log, equipment) }
-}
-
-// The verdict on all the equipment together. If this wafer met any of the suspects that `wafers`
-// implicate, it's only clean if it's clean for one of those.
-pub spec fn Wafer.overall_verdict(self, wafers: [Wafer], log: HandlingLog) -> Verdict? {
-  if not any equipment: Equipment { @passed_through(log, equipment) } { return none }
-  if any equipment: Equipment { @implicates(log, equipment) } { return :implicated }
-  if findings.is_scratched(@inspections) { return :damaged_elsewhere }
-  if any equipment: Equipment {
-    @vouches_for(log, equipment) and is_suspect(equipment, wafers, log)
-  } {
-    return :clean
-  }
-
-  if any equipment: Equipment {
-    @passed_through(log, equipment) and is_suspect(equipment, wafers, log)
-  } {
-    return :uninspected
-  }
-
-  if any equipment: Equipment { @vouches_for(log, equipment) } { :clean } else { :uninspected }
 }
 
 pub spec fn is_on(at: Moment, day: Moment) -> Bool { at.round_down(24h) == day }

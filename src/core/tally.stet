@@ -68,12 +68,30 @@ pub fn Tally.of(factory: Factory) -> Tally {
 
     verdicts = wafer.verdicts(factory.log)
     add_each(edit by_equipment, verdicts)
-    telling = most_telling(verdicts, suspects)
-    prove telling == wafer.overall_verdict(factory.wafers, factory.log)
-    if telling is some(verdict) { overall.add(verdict) }
+    in_totals = verdict_for_totals(verdicts, suspects)
+    prove in_totals == overall_verdict(wafer, factory)
+    if in_totals is some(verdict) { overall.add(verdict) }
   }
 
   Tally { overall, by_equipment }
+}
+
+// How a wafer counts in the totals, given its verdict on each piece of equipment that touched it.
+//
+// If it met any suspects, only they can make it clean. A clean result from before all of them would
+// shrink each one's share of the clean wafers, though it says nothing about them.
+fn verdict_for_totals(verdicts: Map<Equipment, Verdict>, suspects: Set<Equipment>) -> Verdict? {
+  if verdicts.is_empty() { return none }
+  if verdicts.any((_, verdict) => verdict == :implicated) { return :implicated }
+  if verdicts.any((_, verdict) => verdict == :damaged_elsewhere) { return :damaged_elsewhere }
+
+  is_clean = if verdicts.any((equipment, _) => suspects.has(equipment)) {
+    verdicts.any((equipment, verdict) => verdict == :clean and suspects.has(equipment))
+  } else {
+    verdicts.any((_, verdict) => verdict == :clean)
+  }
+
+  if is_clean { :clean } else { :uninspected }
 }
 
 // The equipment that may have scratched a wafer.
@@ -110,17 +128,6 @@ pub fn add_each<K: Key + Copy + Owned>(edit counts: Map<K, Counts>, verdicts: Ma
   }
 }
 
-// It goes by the suspects that the wafer met, if there are any. A clean result from before all of
-// them would shrink each one's share of the clean wafers, though it says nothing about them.
-fn most_telling(verdicts: Map<Equipment, Verdict>, suspects: Set<Equipment>) -> Verdict? {
-  on_suspects = Verdict.all.first_where(wanted => {
-    verdicts.any((equipment, verdict) => verdict == wanted and suspects.has(equipment))
-  })
-
-  on_suspects
-    else Verdict.all.first_where(wanted => verdicts.any((_, verdict) => verdict == wanted))
-}
-
 // ## For claims
 
 pub spec fn Tally.is_of(self, factory: Factory) -> Bool {
@@ -130,7 +137,29 @@ pub spec fn Tally.is_of(self, factory: Factory) -> Bool {
 }
 
 spec fn is_suspect(equipment: Equipment, factory: Factory) -> Bool {
-  evidence.is_suspect(equipment, factory.wafers, factory.log)
+  any wafer in factory.wafers { wafer.implicates(factory.log, equipment) }
+}
+
+// The verdict on all the equipment together. If this wafer met any of the factory's suspects, it's
+// only clean if it's clean for one of those.
+spec fn overall_verdict(wafer: Wafer, factory: Factory) -> Verdict? {
+  log = factory.log
+  if not any equipment: Equipment { wafer.passed_through(log, equipment) } { return none }
+  if any equipment: Equipment { wafer.implicates(log, equipment) } { return :implicated }
+  if findings.is_scratched(wafer.inspections) { return :damaged_elsewhere }
+  if any equipment: Equipment {
+    wafer.vouches_for(log, equipment) and is_suspect(equipment, factory)
+  } {
+    return :clean
+  }
+
+  if any equipment: Equipment {
+    wafer.passed_through(log, equipment) and is_suspect(equipment, factory)
+  } {
+    return :uninspected
+  }
+
+  if any equipment: Equipment { wafer.vouches_for(log, equipment) } { :clean } else { :uninspected }
 }
 
 spec fn may_count_as_clean(wafer: Wafer, factory: Factory) -> Bool {
@@ -183,13 +212,14 @@ pub spec fn are_counts_of(
       == wafers.count(wafer => wafer.verdict(log, equipment) is some(:uninspected))
 }
 
-pub spec fn are_totals_of(counts: Counts, wafers: [Wafer], factory: Factory) -> Bool {
-  (all, log) = (factory.wafers, factory.log)
-  counts.touched == wafers.count(wafer => wafer.overall_verdict(all, log) is not none)
+// `wafers` are the ones that have been counted, which partway through aren't yet all of the
+// factory's. It still takes all of those to say which equipment is a suspect.
+spec fn are_totals_of(counts: Counts, wafers: [Wafer], factory: Factory) -> Bool {
+  counts.touched == wafers.count(wafer => overall_verdict(wafer, factory) is not none)
     and counts.touched == counts.damaged + counts.clean + counts.uninspected
     and counts.implicated
-      == wafers.count(wafer => wafer.overall_verdict(all, log) is some(:implicated))
-    and counts.clean == wafers.count(wafer => wafer.overall_verdict(all, log) is some(:clean))
+      == wafers.count(wafer => overall_verdict(wafer, factory) is some(:implicated))
+    and counts.clean == wafers.count(wafer => overall_verdict(wafer, factory) is some(:clean))
     and counts.uninspected
-      == wafers.count(wafer => wafer.overall_verdict(all, log) is some(:uninspected))
+      == wafers.count(wafer => overall_verdict(wafer, factory) is some(:uninspected))
 }

@@ -16,27 +16,60 @@ pub type Verdict =
 pub fn Wafer.verdicts(self, log: HandlingLog) -> Map<Equipment, Verdict> {
   claim every equipment: Equipment { result.get(equipment) == @verdict(log, equipment) }
 
-  seen = Findings.of(@inspections)
+  journey = log.journey(@moves)
+  verdicts_by(journey, @inspections, record => record.equipment, record => record.at)
+}
+
+// Has an entry for each UTC day on which the equipment touched the wafer, by that day's first
+// moment. Its verdict goes by that day's handling alone.
+pub fn Wafer.daily_verdicts(self, log: HandlingLog, equipment: Equipment) -> Map<Moment, Verdict> {
+  claim every day: Moment { result.get(day) == @verdict_on(log, equipment, day) }
+
+  times = @times_with(log, equipment).map(at => TimeOnDay { day: at.round_down(24h), at })
+  prove every each in times { is_on(each.at, each.day) }
+  prove every record: Handling {
+    if @inherits(log, record) and record.equipment == equipment {
+      any each in times { each.at == record.at }
+    }
+  }
+
+  prove every each in times {
+    any record: Handling {
+      @met_on(log, equipment, each.day, record) and record.at == each.at
+    }
+  }
+
+  verdicts_by(times, @inspections, each => each.day, each => each.at)
+}
+
+data TimeOnDay { day: Moment, at: Moment }
+
+// Groups a wafer's handling by `key`, and gives each group one verdict. The key is borrowed, since
+// a ranking would otherwise copy a name for each record in each wafer's journey.
+fn verdicts_by<T, K: Key + Copy + Owned>(
+  handlings: [T],
+  inspections: [Inspection],
+  key: fn(T) -> read K,
+  time: fn(T) -> Moment,
+) -> Map<K, Verdict> {
+  seen = Findings.of(inspections)
   (telling, otherwise) = possible_verdicts(seen)
 
-  var verdicts = Map<Equipment, Verdict>()
-  journey = log.journey(@moves)
-  for index, record in journey {
-    invariant every equipment: Equipment {
-      verdicts.get(equipment)
-        == if any past in journey[..index] {
-          past.equipment == equipment and seen.bears_on(past.at)
-        } {
+  var verdicts = Map<K, Verdict>()
+  for index, each in handlings {
+    invariant every group: K {
+      verdicts.get(group)
+        == if any past in handlings[..index] { key(past) == group and seen.bears_on(time(past)) } {
           some(telling)
-        } else if any past in journey[..index] { past.equipment == equipment } {
+        } else if any past in handlings[..index] { key(past) == group } {
           some(otherwise)
         } else {
           none
         }
     }
 
-    edit verdict = verdicts.get_or_insert(record.equipment, otherwise)
-    if seen.bears_on(record.at) { verdict = telling }
+    edit verdict = verdicts.get_or_insert(key(each), otherwise)
+    if seen.bears_on(time(each)) { verdict = telling }
   }
 
   verdicts
@@ -45,35 +78,6 @@ pub fn Wafer.verdicts(self, log: HandlingLog) -> Map<Equipment, Verdict> {
 // The verdict if the inspections bear on some of the handling, and the one if they bear on none.
 fn possible_verdicts(seen: Findings) -> (Verdict, Verdict) {
   if seen is :damaged(_, _) { (:implicated, :damaged_elsewhere) } else { (:clean, :uninspected) }
-}
-
-// Has an entry for each UTC day on which the equipment touched the wafer, by that day's first
-// moment. Its verdict goes by that day's handling alone.
-pub fn Wafer.daily_verdicts(self, log: HandlingLog, equipment: Equipment) -> Map<Moment, Verdict> {
-  claim every day: Moment { result.get(day) == @verdict_on(log, equipment, day) }
-
-  seen = Findings.of(@inspections)
-  (telling, otherwise) = possible_verdicts(seen)
-
-  var verdicts = Map<Moment, Verdict>()
-  times = @times_with(log, equipment)
-  for index, at in times {
-    invariant every day: Moment {
-      verdicts.get(day)
-        == if any past in times[..index] { is_on(past, day) and seen.bears_on(past) } {
-          some(telling)
-        } else if any past in times[..index] { is_on(past, day) } {
-          some(otherwise)
-        } else {
-          none
-        }
-    }
-
-    edit verdict = verdicts.get_or_insert(at.round_down(24h), otherwise)
-    if seen.bears_on(at) { verdict = telling }
-  }
-
-  verdicts
 }
 
 // Whether a wafer is safe from equipment that's taken to be bad. Unlike a verdict, it goes by the

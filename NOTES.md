@@ -34,14 +34,11 @@ None.
 ## Other rules
 
 ### Reports
-- Handling happens at one instant. If wafers join a lot while it sits in a carrier, the factory has
-  to record that carrier again.
-- Handling at the very moment of a move belongs to the lot that the wafer joins.
 - A report's time is from 1970 until five minutes from now, and is kept to the microsecond.
 - Handling is refused for a lot that has never had a wafer, and an inspection for a wafer that has
-  never been in a lot. Handling of a lot that was empty at the time is kept, and touches nothing.
-- An inspection may be dated before its wafer arrived, as for an incoming check. So a scratch with a
-  mistyped year counts as damage, and implicates nothing.
+  never been in a lot.
+- An inspection may be dated before its wafer arrived, as for an incoming check. A scratch from then
+  counts as damage, and implicates nothing.
 - A wafer that has left may arrive again, and an emptied lot may be filled again.
 - An arrival, move or departure gets 409 if one of its wafers has already made it, between the same
   lots at the same time, even if it really went back in between.
@@ -53,12 +50,10 @@ None.
 - A retry under the same `idempotency-key` gets the first reply even if some of its moves have been
   withdrawn. A key that was used for another request gets 409 `key_reused` before the report is looked
   at, even if it's a repeat.
-- A query's first unknown field is the one that's named, ahead of any that's missing or wrong, and even
-  if it has no value. A value with no name gets 400 with no `field`. A POST's query isn't read.
+- A query's first unknown field is the one that's named in `field`, ahead of any that's missing or wrong,
+  and even if it has no value. A value with no name gets 400 with no `field`. A POST's query isn't read.
 - An empty `from` or `to` in a query is the same as leaving it out. A null for `wafers` or `whole_lot`
   isn't, and gets 400.
-- The admin's own account, which is number 1, may have a second token. Asking for one doesn't end
-  ADMIN_TOKEN, and changing ADMIN_TOKEN doesn't end it.
 
 ### Names
 - A wafer keeps its name for life. A carrier and a station may share a name.
@@ -71,9 +66,6 @@ None.
 - Handling at the very moment of an inspection counts as before it.
 - A scratch stands until its report is withdrawn. A clean result at the same time or later is taken
   for a miss.
-- One clean result after a suspect had the wafer makes it clean for that suspect, even if the suspect
-  handles it again later.
-- Inspections count for `/suspects` whenever they happened, even outside the period that's asked about.
 - Suspects with equal scores are ordered by most implicated wafers, then carriers first, then name.
 - A third suspect weighs against a suggestion by its score, if that's above 0 and the wafer is
   uninspected for it too, going by the period's own handling. Equal suggestions are ordered by name.
@@ -83,5 +75,3 @@ None.
 - A departure doesn't say whether a wafer was shipped or scrapped, so `recall` has both.
 - Equipment that only handled empty lots is known, and has no `days`. Once all its records are
   withdrawn, it's unknown again.
-- `/suspects` and `/exposure` share the same turns. One gets 503 if it waits a minute for its turn, 504
-  after two minutes in all, and 507 if it needs more than 1 GB.

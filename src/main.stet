@@ -1,6 +1,6 @@
 // Follows wafers back through their lots, to find the carrier or station that the scratched ones
-// have in common. core/ has the rules, which use no database, and routes/ has the API around them.
-// Any number of copies can share the database. NOTES.md lists what must always hold.
+// have in common. Any number of copies can share the database. AGENTS.md says what's in each
+// folder, and NOTES.md lists what must always hold.
 
 import cores
 import keys
